@@ -1,0 +1,21 @@
+// Tracks, and stretches of time on them.
+import json { Json }
+import sql { Row }
+
+pub type Track = sound | picture
+pub Track is Json
+pub Track is Row
+
+// An hour, which is generous for a short video.
+pub const max_clip_ms = 3_600_000
+
+// A time from the start of a clip.
+pub type Ms = Int where 0 <= it <= max_clip_ms
+pub type Length = Int where 1 <= it <= max_clip_ms
+
+// Includes its start but not its end, so spans that only touch have nothing in common.
+pub data Span { start_ms: Ms, end_ms: Ms } where start_ms < end_ms
+
+pub fn Span.length(self) -> Length { @end_ms - @start_ms }
+
+pub spec fn Span.has(self, at: Int) -> Bool { @start_ms <= at < @end_ms }
