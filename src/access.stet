@@ -5,8 +5,10 @@ import json { Json }
 import keys
 import sql { Row }
 import server/auth
-import server/http { Staff }
+import server/http { SignedIn, Staff }
+import server/rate
 import server/tables
+import server/verbs
 
 // ## Callers
 
@@ -16,6 +18,20 @@ pub Role is Json
 pub Role is Row
 
 pub type Admin = Staff<Text>
+
+// Anyone with an account, whatever its role. The rate limits how much one of them can store.
+pub check Creator { account: auth.Owner }
+
+const writes_per_creator = rate.Rate { name: "writes", n: 2000, per: 1h }
+
+pub Creator is verbs.Caller<Text> {
+  checks = []
+  fn enter(by: SignedIn<Text>, _: http.Request) { rate.enforce(writes_per_creator, by.id) }
+
+  fn admit(take by: SignedIn<Text>, _: (), edit _: verbs.NoDatabase) -> Creator {
+    Creator { account: by.owner() }
+  }
+}
 
 // The first migration adds this account, which is the only admin.
 const admin_id: Str = "1"
@@ -50,3 +66,26 @@ Accounts is tables.OfMember {
 pub fn accounts_for_admin(admin: Admin) -> sql.Writable<Accounts, sql.Everyone> {
   Accounts.whole().for_staff(admin)
 }
+
+pub data Profile is Row { id: Int, name: Text }
+
+// The part of each account that's public, for the credits.
+pub fn creators() -> sql.Rows<Profile> { "select id, name from {Accounts.whole().shared()}" }
+
+pub type Clips {}
+
+Clips is tables.OfMember {
+  name = "clip"
+  member_column = "creator_id"
+}
+
+pub fn clips() -> sql.Rows<Clips> { Clips.whole().shared().read_only() }
+
+pub fn own_clips(creator: Creator) -> sql.Writable<Clips> { Clips.writable(creator.account) }
+
+pub type Segments {}
+Segments is tables.Shared { name = "segment" }
+
+pub fn segments() -> sql.Rows<Segments> { Segments.rows().read_only() }
+
+pub fn segments_to_add() -> sql.Writable<Segments, sql.Everyone> { Segments.rows() }

@@ -22,5 +22,27 @@ pub Migrations is db.Schema {
         insert into account (name, role) values ('admin', 'admin')
         """,
     ),
+    db.step(
+      "create_clip",
+      """
+        create table clip (
+          id bigserial primary key,
+          creator_id bigint not null references account,
+          title text not null,
+          duration_ms bigint not null check (duration_ms > 0),
+          published_at timestamptz not null default now());
+        create table segment (
+          clip_id bigint not null references clip,
+          track text not null check (track in ('sound', 'picture')),
+          start_ms bigint not null,
+          end_ms bigint not null,
+          source_clip_id bigint references clip,
+          source_start_ms bigint,
+          primary key (clip_id, track, start_ms),
+          check (0 <= start_ms and start_ms < end_ms),
+          check ((source_clip_id is null) = (source_start_ms is null)),
+          constraint source_is_older check (source_clip_id < clip_id))
+        """,
+    ),
   ]
 }

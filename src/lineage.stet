@@ -126,11 +126,12 @@ fn Lineage.add_excerpt(edit self, footage: Footage) {
   for done, run in footage.runs {
     invariant @length == old @length + footage.length_before(done)
     invariant every at: Int {
-      origin_in(@runs, at) == if old @length <= at < @length {
-        origin_in(footage.runs, footage.span.start_ms + (at - old @length))
-      } else {
-        origin_in(old @runs, at)
-      }
+      origin_in(@runs, at)
+        == if old @length <= at < @length {
+          origin_in(footage.runs, footage.span.start_ms + (at - old @length))
+        } else {
+          origin_in(old @runs, at)
+        }
     }
 
     proof run_decides(footage.runs, done)

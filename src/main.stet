@@ -10,10 +10,14 @@ import server/db { Db, Tx }
 import server/http
 import ./access { Role }
 import ./accounts
+import ./clips
 import ./database
+import ./publishing
 
 fn add_routes(edit router: http.Router<Text>) {
   accounts.add_routes(edit router)
+  clips.add_routes(edit router)
+  publishing.add_routes(edit router)
   router.health("/healthz", () => true)
 }
 

@@ -4,6 +4,8 @@ import keys { FakeKeys }
 import server/db { Schema }
 import server/scenarios { Reply, TestClient, anonymous, as_user }
 import server/test_db
+import ./spans { Ms, max_clip_ms }
+import ./timelines { Excerpt, Original, Segment }
 
 with scenarios
 
@@ -44,5 +46,107 @@ test "no stored token is an admin's" {
   with_server(() => {
     expect admin().post("/accounts", `{"name":"eve","role":"admin"}`).status() == 400
     expect admin().post("/accounts/1/token", "").status() == 404
+  })
+}
+
+// ## Publishing
+
+fn original(duration_ms: Int) -> Segment { :original(Original { duration_ms }) }
+
+fn excerpt(clip_id: Int, start_ms: Ms, end_ms: Ms) -> Segment {
+  :excerpt(Excerpt { clip_id, start_ms, end_ms })
+}
+
+fn post_clip(creator: TestClient, sound: [Segment], picture: [Segment]) -> Reply {
+  title = "by {creator.name}"
+  body = json.object().put("title", title).put("sound", sound).put("picture", picture).finish()
+  creator.post("/clips", body)
+}
+
+// Publishes a clip whose two tracks are cut alike, and returns its id.
+fn publish(creator: TestClient, both: [Segment]) -> Int {
+  post_clip(creator, both, both).int_at("id")
+}
+
+fn refusal(reply: Reply) -> Text { "{reply.status()} {reply.text_at("code")}" }
+
+fn count_clips() -> Int { test_db.rows("select id from clip").size }
+
+test "anyone can read a clip's timelines as they were registered" {
+  with_server(() => {
+    (ann, bo) = (add_account("ann"), add_account("bo"))
+    song = publish(ann, [original(1000)])
+    (sound, picture) = ([original(100), excerpt(song, 600, 1000)], [original(500)])
+    published = post_clip(bo, sound, picture)
+    expect published.status() == 201 and published.int_at("duration_ms") == 500
+
+    shown = anonymous().get("/clips/{published.int_at("id")}")
+    expect shown.text_at("title") == "by bo" and shown.text_at("creator_name") == "bo"
+    expect shown.json_at("sound") == json.encode(sound)
+    expect shown.json_at("picture") == `[{"type":"original","duration_ms":500}]`
+    expect anonymous().get("/clips/99").status() == 404
+    expect post_clip(anonymous(), sound, picture).status() == 401
+  })
+}
+
+test "a clip whose timelines don't add up is refused, and nothing is saved" {
+  with_server(() => {
+    ann = add_account("ann")
+    song = publish(ann, [original(1000)])
+    expect refusal(post_clip(ann, [original(10)], [original(11)])) == "422 tracks_differ"
+
+    too_long = [original(max_clip_ms), original(1)]
+    expect refusal(post_clip(ann, too_long, too_long)) == "422 too_long"
+
+    past_end = post_clip(ann, [original(20)], [original(10), excerpt(song, 991, 1001)])
+    expect refusal(past_end) == "422 past_end" and past_end.text_at("field") == "picture[1].end_ms"
+
+    // That's the id that this clip would get.
+    itself = [original(10), excerpt(song + 1, 0, 10)]
+    expect refusal(post_clip(ann, itself, itself)) == "422 unknown_source"
+    expect count_clips() == 1
+  })
+}
+
+test "an empty, backward or unknown segment is refused" {
+  with_server(() => {
+    ann = add_account("ann")
+    _ = publish(ann, [original(1000)])
+    for track in [
+      `[]`,
+      `[{"type":"original","duration_ms":0}]`,
+      `[{"type":"original","duration_ms":9223372036854775807}]`,
+      `[{"type":"excerpt","clip_id":1,"start_ms":5,"end_ms":5}]`,
+      `[{"type":"excerpt","clip_id":1,"start_ms":6,"end_ms":5}]`,
+      `[{"type":"excerpt","clip_id":1,"start_ms":-1,"end_ms":5}]`,
+      `[{"type":"excerpt","clip_id":1,"start_ms":0,"end_ms":5,"speed":2}]`,
+    ] {
+      body = "\{\"title\":\"t\",\"sound\":{track},\"picture\":{track}}"
+      expect ann.post("/clips", body).status() == 400
+    }
+  })
+}
+
+// This runs many times, with a different crash or lost reply each time.
+test "a retry publishes a clip once, and whole" {
+  set_time_limit(5m)
+  with_server(() => {
+    ann = add_account("ann").with_header("idempotency-key", "k")
+    (sound, picture) = ([original(10), original(20)], [original(30)])
+    _ = simulate(() => post_clip(ann, sound, picture))
+    shown = anonymous().get("/clips/{post_clip(ann, sound, picture).int_at("id")}")
+    expect shown.json_at("sound") == json.encode(sound)
+    expect shown.json_at("picture") == json.encode(picture)
+    expect count_clips() == 1
+  })
+}
+
+test "one creator's flood of writes is stopped, and another's write isn't" {
+  set_time_limit(2m)
+  with_server(() => {
+    (ann, bo) = (add_account("ann"), add_account("bo"))
+    for _ in 0..2000 { expect ann.post("/clips", "").status() == 400 }
+    expect post_clip(ann, [original(1)], [original(1)]).status() == 429
+    expect post_clip(bo, [original(1)], [original(1)]).status() == 201
   })
 }

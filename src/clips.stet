@@ -1,0 +1,45 @@
+// Published clips, which anyone may look at.
+import error
+import format
+import json { Json }
+import sql { Row }
+import server/db { Tx }
+import server/http { Anyone }
+import server/verbs { Verbs }
+import ./access
+import ./spans { Length }
+import ./timelines { Segment }
+
+pub fn add_routes(edit router: http.Router<Text>) { router.query("GET /clips/:id", show_clip) }
+
+pub data Clip is Row {
+  id: Int,
+  title: Text,
+  creator_id: Int,
+  creator_name: Text,
+  duration_ms: Length,
+  published_at: Moment,
+}
+
+// Fails with 404 if there's no such clip.
+pub fn get(edit tx: Tx, id: Int) -> Clip {
+  error.found(tx.one<Clip>("""
+    select clip.*, creator.name as creator_name
+    from {access.clips()} join {access.creators()} creator on creator.id = clip.creator_id
+    where clip.id = {id}
+    """))
+}
+
+data ClipWithTracks is Json {
+  clip: format.Flat<Clip>,
+  sound: List<Segment>,
+  picture: List<Segment>,
+}
+
+fn show_clip(_: Anyone, edit tx: Tx, id: Int) -> ClipWithTracks {
+  ClipWithTracks {
+    clip: format.Flat(get(edit tx, id)),
+    sound: timelines.load(edit tx, id, :sound),
+    picture: timelines.load(edit tx, id, :picture),
+  }
+}
