@@ -8,4 +8,5 @@ limits src/main.stet
   // One file says which rows a statement can reach. Plain SQL can reach any (stet doc POSTGRES).
   only src/access may use server/tables
   only src/timelines may use src/access.segments_to_add
+  only src/origins may use src/access.runs_to_add
   nobody may use db.unchecked

@@ -89,3 +89,10 @@ Segments is tables.Shared { name = "segment" }
 pub fn segments() -> sql.Rows<Segments> { Segments.rows().read_only() }
 
 pub fn segments_to_add() -> sql.Writable<Segments, sql.Everyone> { Segments.rows() }
+
+pub type Runs {}
+Runs is tables.Shared { name = "run" }
+
+pub fn runs() -> sql.Rows<Runs> { Runs.rows().read_only() }
+
+pub fn runs_to_add() -> sql.Writable<Runs, sql.Everyone> { Runs.rows() }

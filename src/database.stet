@@ -44,5 +44,20 @@ pub Migrations is db.Schema {
           constraint source_is_older check (source_clip_id < clip_id))
         """,
     ),
+    // What the segments come to once every excerpt has been followed to its original.
+    db.step(
+      "create_run",
+      """
+        create table run (
+          clip_id bigint not null references clip,
+          track text not null check (track in ('sound', 'picture')),
+          start_ms bigint not null,
+          end_ms bigint not null,
+          origin_clip_id bigint not null references clip,
+          origin_start_ms bigint not null,
+          primary key (clip_id, track, start_ms),
+          check (0 <= start_ms and start_ms < end_ms))
+        """,
+    ),
   ]
 }

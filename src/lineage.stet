@@ -2,6 +2,7 @@
 //
 // That's done once, when a clip is published, from the answers that were saved for the clips that
 // it excerpts. So it costs the same however many remixes came before.
+import json { Json }
 import sql { Row }
 import ./spans { Length, Ms, Span, max_clip_ms }
 
@@ -9,6 +10,7 @@ import ./spans { Length, Ms, Span, max_clip_ms }
 pub data Run { start_ms: Ms, end_ms: Ms, origin_clip_id: Int, origin_start_ms: Ms }
   where start_ms < end_ms, origin_start_ms + (end_ms - start_ms) <= max_clip_ms
 
+pub Run is Json
 pub Run is Row
 
 // A span of a published track, with the runs that overlap it, in order.

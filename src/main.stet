@@ -12,12 +12,14 @@ import ./access { Role }
 import ./accounts
 import ./clips
 import ./database
+import ./origins
 import ./publishing
 
 fn add_routes(edit router: http.Router<Text>) {
   accounts.add_routes(edit router)
   clips.add_routes(edit router)
   publishing.add_routes(edit router)
+  origins.add_routes(edit router)
   router.health("/healthz", () => true)
 }
 

@@ -4,7 +4,8 @@ import keys { FakeKeys }
 import server/db { Schema }
 import server/scenarios { Reply, TestClient, anonymous, as_user }
 import server/test_db
-import ./spans { Ms, max_clip_ms }
+import ./lineage { Run }
+import ./spans { Ms, Track, max_clip_ms }
 import ./timelines { Excerpt, Original, Segment }
 
 with scenarios
@@ -137,6 +138,7 @@ test "a retry publishes a clip once, and whole" {
     shown = anonymous().get("/clips/{post_clip(ann, sound, picture).int_at("id")}")
     expect shown.json_at("sound") == json.encode(sound)
     expect shown.json_at("picture") == json.encode(picture)
+    expect origins_of(shown.int_at("id"), :picture).size == 1
     expect count_clips() == 1
   })
 }
@@ -148,5 +150,51 @@ test "one creator's flood of writes is stopped, and another's write isn't" {
     for _ in 0..2000 { expect ann.post("/clips", "").status() == 400 }
     expect post_clip(ann, [original(1)], [original(1)]).status() == 429
     expect post_clip(bo, [original(1)], [original(1)]).status() == 201
+  })
+}
+
+// ## Origins
+
+// Follows `next` to the end of a list. The path has to have a query already.
+fn all_items<T: json.Json + Owned>(client: TestClient, path: Str) -> List<T> {
+  var items = List<T>(), after = ""
+  loop {
+    reply = client.get("{path}&after={after}")
+    items.append(json.decode<List<T>>(reply.json_at("items")))
+    after = json.parse(reply.body).at("next").opt_text() else return items
+  }
+}
+
+// Each run is written as its start, its end, and the clip and time that it came from.
+fn origins_of(clip_id: Int, track: Track) -> List<Text> {
+  all_items<Run>(anonymous(), "/clips/{clip_id}/origins?track={track}&limit=2")
+    .map(run => "{run.start_ms}-{run.end_ms} {run.origin_clip_id}@{run.origin_start_ms}")
+}
+
+test "sound and picture are traced apart, through a remix of a remix" {
+  with_server(() => {
+    ann = add_account("ann")
+    (song, dance) = (publish(ann, [original(1000)]), publish(ann, [original(1000)]))
+    duet = post_clip(ann, [excerpt(song, 500, 900)], [original(100), excerpt(dance, 0, 300)])
+    echo = publish(ann, [excerpt(duet.int_at("id"), 50, 150), original(10)])
+    expect origins_of(echo, :sound) == ["0-100 1@550", "100-110 4@100"]
+    expect origins_of(echo, :picture) == ["0-50 3@50", "50-100 2@0", "100-110 4@100"]
+    expect anonymous().get("/clips/99/origins?track=sound").status() == 404
+    expect anonymous().get("/clips/1/origins?track=smell").status() == 400
+  })
+}
+
+test "loops of loops may borrow 10,000 pieces, and no more" {
+  set_time_limit(2m)
+  with_server(() => {
+    ann = add_account("ann")
+    beat = publish(ann, [original(1)])
+    bar = publish(ann, List.filled(100, excerpt(beat, 0, 1)))
+    bars = List.filled(100, excerpt(bar, 0, 100))
+    expect post_clip(ann, bars, [original(10_000)]).status() == 201
+
+    one_more = bars + [excerpt(beat, 0, 1)]
+    expect refusal(post_clip(ann, [original(10_001)], one_more)) == "422 too_fragmented"
+    expect count_clips() == 3
   })
 }

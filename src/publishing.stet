@@ -7,6 +7,7 @@ import server/http { Created }
 import server/row
 import server/verbs { Verbs }
 import ./access { Creator }
+import ./origins
 import ./spans { Length, Track, max_clip_ms }
 import ./timelines { Timeline }
 
@@ -36,7 +37,11 @@ fn publish(creator: Creator, edit tx: Tx, new: NewClip) -> Created<Published> {
     insert into {access.own_clips(creator)} (title, duration_ms)
     values ({new.title}, {duration_ms}) returning *
     """))
-  for track in Track.all { timelines.save(edit tx, clip.id, track, new.timeline(track)) }
+  for track in Track.all {
+    timelines.save(edit tx, clip.id, track, new.timeline(track))
+    origins.save(edit tx, clip.id, track, new.timeline(track))
+  }
+
   Created(clip)
 }
 
