@@ -30,6 +30,11 @@ pub fn get(edit tx: Tx, id: Int) -> Clip {
     """))
 }
 
+// The refusal of a request whose `field` is a time that the clip doesn't reach.
+pub fn past_end(field: Str, duration_ms: Length) -> error.Error {
+  error.with_field(error.new(422, "That clip ends at {duration_ms} ms.", code: "past_end"), field)
+}
+
 data ClipWithTracks is Json {
   clip: format.Flat<Clip>,
   sound: List<Segment>,

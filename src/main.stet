@@ -14,12 +14,14 @@ import ./clips
 import ./database
 import ./origins
 import ./publishing
+import ./trails
 
 fn add_routes(edit router: http.Router<Text>) {
   accounts.add_routes(edit router)
   clips.add_routes(edit router)
   publishing.add_routes(edit router)
   origins.add_routes(edit router)
+  trails.add_routes(edit router)
   router.health("/healthz", () => true)
 }
 

@@ -198,3 +198,51 @@ test "loops of loops may borrow 10,000 pieces, and no more" {
     expect count_clips() == 3
   })
 }
+
+// ## Trails
+
+data TrailStep is json.Json { clip_id: Int, at_ms: Int, creator_name: Text }
+
+fn steps_of(trail: Reply) -> List<Text> {
+  json.decode<List<TrailStep>>(trail.json_at("steps"))
+    .map(step => "{step.creator_name} {step.clip_id}@{step.at_ms}")
+}
+
+fn trail_of(clip_id: Int, track: Track, at_ms: Int) -> Reply {
+  anonymous().get("/clips/{clip_id}/trail?track={track}&at_ms={at_ms}")
+}
+
+test "a moment is followed back through every remix" {
+  with_server(() => {
+    (ann, bo, cy) = (add_account("ann"), add_account("bo"), add_account("cy"))
+    song = publish(ann, [original(1000)])
+    duet = post_clip(bo, [original(100), excerpt(song, 600, 1000)], [original(500)]).int_at("id")
+    echo = publish(cy, [original(10), excerpt(duet, 50, 200)])
+
+    trail = trail_of(echo, :sound, 60)
+    expect steps_of(trail) == ["cy 3@60", "bo 2@100", "ann 1@600"]
+    expect trail.json_at("origin") == trail.json_at("steps.2")
+    expect trail.text_at("origin.title") == "by ann" and trail.json_at("is_complete") == "true"
+
+    expect steps_of(trail_of(echo, :sound, 59)) == ["cy 3@59", "bo 2@99"]
+    expect steps_of(trail_of(echo, :picture, 60)) == ["cy 3@60", "bo 2@100"]
+    expect steps_of(trail_of(echo, :sound, 0)) == ["cy 3@0"]
+    expect trail_of(echo, :sound, 159).int_at("origin.at_ms") == 699
+    expect refusal(trail_of(echo, :sound, 160)) == "422 past_end"
+    expect trail_of(echo, :sound, -1).status() == 400 and trail_of(99, :sound, 0).status() == 404
+  })
+}
+
+test "a trail that's cut short says so, and still names the origin" {
+  with_server(() => {
+    ann = add_account("ann")
+    var id = publish(ann, [original(10)])
+    for generation in 1..=3 { id = publish(ann, [excerpt(id, 1, 11 - generation)]) }
+
+    trail = anonymous().get("/clips/{id}/trail?track=sound&at_ms=0&limit=3")
+    expect steps_of(trail) == ["ann 4@0", "ann 3@1", "ann 2@2"]
+    expect trail.json_at("is_complete") == "false"
+    expect trail.int_at("origin.clip_id") == 1 and trail.int_at("origin.at_ms") == 3
+    expect steps_of(trail_of(2, :sound, 2)) == ["ann 2@2", "ann 1@3"]
+  })
+}

@@ -7,6 +7,7 @@ import server/http { Created }
 import server/row
 import server/verbs { Verbs }
 import ./access { Creator }
+import ./clips
 import ./origins
 import ./spans { Length, Track, max_clip_ms }
 import ./timelines { Timeline }
@@ -74,9 +75,6 @@ fn check_sources(edit tx: Tx, track: Track, timeline: Timeline) {
       fail error.with_field(refusal, "{track}[{index}].clip_id")
     }
 
-    if excerpt.end_ms > duration_ms {
-      refusal = error.new(422, "That clip ends at {duration_ms} ms.", code: "past_end")
-      fail error.with_field(refusal, "{track}[{index}].end_ms")
-    }
+    if excerpt.end_ms > duration_ms { fail clips.past_end("{track}[{index}].end_ms", duration_ms) }
   }
 }
