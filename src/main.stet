@@ -11,6 +11,7 @@ import server/http
 import ./access { Role }
 import ./accounts
 import ./clips
+import ./credits
 import ./database
 import ./origins
 import ./publishing
@@ -22,6 +23,7 @@ fn add_routes(edit router: http.Router<Text>) {
   publishing.add_routes(edit router)
   origins.add_routes(edit router)
   trails.add_routes(edit router)
+  credits.add_routes(edit router)
   router.health("/healthz", () => true)
 }
 

@@ -246,3 +246,30 @@ test "a trail that's cut short says so, and still names the origin" {
     expect steps_of(trail_of(2, :sound, 2)) == ["ann 2@2", "ann 1@3"]
   })
 }
+
+// ## Credits
+
+data CreditLine is json.Json { creator_name: Text, picture_ms: Int, sound_ms: Int }
+
+fn credits_of(clip_id: Int) -> List<(Text, Int, Int)> {
+  json.decode<List<CreditLine>>(anonymous().get("/clips/{clip_id}/credits").json_at("credits"))
+    .map(line => (line.creator_name, line.picture_ms, line.sound_ms))
+}
+
+test "time goes to whoever first made it, each time it plays, and none to a go-between" {
+  with_server(() => {
+    (ann, bo) = (add_account("ann"), add_account("bo"))
+    (cy, di) = (add_account("cy"), add_account("di"))
+    (song, encore) = (publish(ann, [original(1000)]), publish(ann, [original(1000)]))
+    dance = publish(bo, [original(1000)])
+    repost = publish(cy, [excerpt(dance, 0, 1000)])
+    mashup = post_clip(
+      di,
+      [excerpt(song, 0, 300), excerpt(encore, 0, 200)],
+      [excerpt(repost, 0, 200), excerpt(repost, 0, 200), original(100)],
+    )
+    expect credits_of(mashup.int_at("id")) == [("bo", 400, 0), ("di", 100, 0), ("ann", 0, 500)]
+    expect credits_of(repost) == [("bo", 1000, 1000)]
+    expect anonymous().get("/clips/99/credits").status() == 404
+  })
+}
