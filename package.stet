@@ -9,4 +9,5 @@ limits src/main.stet
   only src/access may use server/tables
   only src/timelines may use src/access.segments_to_add
   only src/origins may use src/access.runs_to_add
+  only src/withdrawals may use src/access.withdrawals_to_add
   nobody may use db.unchecked

@@ -19,6 +19,10 @@ pub Role is Row
 
 pub type Admin = Staff<Text>
 
+// A moderator, or the admin.
+pub type Moderator = verbs.HasRole<Text, 1>
+expect Int(Role.moderator) == 1
+
 // Anyone with an account, whatever its role. The rate limits how much one of them can store.
 pub check Creator { account: auth.Owner }
 
@@ -96,3 +100,10 @@ Runs is tables.Shared { name = "run" }
 pub fn runs() -> sql.Rows<Runs> { Runs.rows().read_only() }
 
 pub fn runs_to_add() -> sql.Writable<Runs, sql.Everyone> { Runs.rows() }
+
+pub type Withdrawals {}
+Withdrawals is tables.Shared { name = "withdrawal" }
+
+pub fn withdrawals() -> sql.Rows<Withdrawals> { Withdrawals.rows().read_only() }
+
+pub fn withdrawals_to_add() -> sql.Writable<Withdrawals, sql.Everyone> { Withdrawals.rows() }

@@ -6,7 +6,7 @@ import sql { Row }
 import server/db { Tx }
 import server/http { Anyone }
 import server/verbs { Verbs }
-import ./access
+import ./access { Creator }
 import ./spans { Length }
 import ./timelines { Segment }
 
@@ -28,6 +28,16 @@ pub fn get(edit tx: Tx, id: Int) -> Clip {
     from {access.clips()} join {access.creators()} creator on creator.id = clip.creator_id
     where clip.id = {id}
     """))
+}
+
+// Clips are public, so someone else's gets 403 and not 404.
+pub fn get_own(edit tx: Tx, creator: Creator, id: Int) -> Clip {
+  clip = get(edit tx, id)
+  if tx.one<Int>("select id from {access.own_clips(creator)} where id = {id}") is none {
+    fail error.forbidden("That's someone else's clip.", code: "not_your_clip")
+  }
+
+  clip
 }
 
 // The refusal of a request whose `field` is a time that the clip doesn't reach.

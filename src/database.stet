@@ -59,5 +59,19 @@ pub Migrations is db.Schema {
           check (0 <= start_ms and start_ms < end_ms))
         """,
     ),
+    db.step(
+      "create_withdrawal",
+      """
+        create table withdrawal (
+          id bigserial primary key,
+          clip_id bigint not null references clip,
+          track text not null check (track in ('sound', 'picture')),
+          start_ms bigint not null,
+          end_ms bigint not null,
+          withdrawn_at timestamptz not null default now(),
+          unique (clip_id, track, start_ms, end_ms),
+          check (0 <= start_ms and start_ms < end_ms))
+        """,
+    ),
   ]
 }

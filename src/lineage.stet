@@ -177,3 +177,20 @@ fn Run.leads_into(self, origin_clip_id: Int, origin_start_ms: Ms) -> Bool {
 }
 
 pub fn Run.origin_end_ms(self) -> Ms { @origin_start_ms + (@end_ms - @start_ms) }
+
+// ## Parts of a run
+
+// Returns the part of this run that plays from `start` up to `end`, if there is one.
+pub fn Run.trimmed(self, start: Int, end: Int) -> Run? {
+  claim every at: Int {
+    (result is some(part) and part.has(at)) == (@has(at) and start <= at < end)
+  }
+
+  claim every at: Int {
+    if result is some(part) { part.origin_of(at) == @origin_of(at) }
+  }
+
+  (start_ms, end_ms) = (max(start, @start_ms), min(end, @end_ms))
+  if start_ms >= end_ms { return none }
+  Run { ..self, start_ms, end_ms, origin_start_ms: @origin_start_ms + (start_ms - @start_ms) }
+}

@@ -16,6 +16,7 @@ import ./database
 import ./origins
 import ./publishing
 import ./trails
+import ./withdrawals
 
 fn add_routes(edit router: http.Router<Text>) {
   accounts.add_routes(edit router)
@@ -24,6 +25,7 @@ fn add_routes(edit router: http.Router<Text>) {
   origins.add_routes(edit router)
   trails.add_routes(edit router)
   credits.add_routes(edit router)
+  withdrawals.add_routes(edit router)
   router.health("/healthz", () => true)
 }
 

@@ -273,3 +273,68 @@ test "time goes to whoever first made it, each time it plays, and none to a go-b
     expect anonymous().get("/clips/99/credits").status() == 404
   })
 }
+
+// ## Withdrawals
+
+fn withdraw(creator: TestClient, clip_id: Int, track: Track, start_ms: Int, end_ms: Int) -> Reply {
+  body = json.object().put("track", track).put("start_ms", start_ms).put("end_ms", end_ms).finish()
+  creator.post("/clips/{clip_id}/withdrawals", body)
+}
+
+test "only a clip's creator withdraws from it, and only moderators list withdrawals" {
+  with_server(() => {
+    (ann, bo, mo) = (add_account("ann"), add_account("bo"), add_account("mo", :moderator))
+    song = publish(ann, [original(1000)])
+    for other in [bo, mo, admin()] {
+      expect refusal(withdraw(other, song, :sound, 0, 10)) == "403 not_your_clip"
+    }
+
+    expect withdraw(anonymous(), song, :sound, 0, 10).status() == 401
+    expect withdraw(ann, song, :sound, 0, 10).status() == 201
+    expect withdraw(ann, song, :picture, 990, 1000).status() == 201
+
+    listed = mo.get("/withdrawals")
+    expect listed.int_at("items.size") == 2 and listed.int_at("items.0.start_ms") == 990
+    expect ann.get("/withdrawals").status() == 403
+    expect anonymous().get("/withdrawals").status() == 401
+  })
+}
+
+test "a passage has to be in the clip, and is withdrawn once" {
+  with_server(() => {
+    ann = add_account("ann")
+    song = publish(ann, [original(1000)])
+    expect withdraw(ann, 99, :sound, 0, 10).status() == 404
+    expect withdraw(ann, song, :sound, 10, 10).status() == 400
+    expect refusal(withdraw(ann, song, :sound, 990, 1001)) == "422 past_end"
+    expect withdraw(ann, song, :sound, 0, 10).status() == 201
+    expect refusal(withdraw(ann, song, :sound, 0, 10)) == "409 already_withdrawn"
+  })
+}
+
+test "a remixer can't withdraw what they borrowed, and is told which parts those are" {
+  with_server(() => {
+    (ann, bo) = (add_account("ann"), add_account("bo"))
+    song = publish(ann, [original(1000)])
+    duet = publish(bo, [original(100), excerpt(song, 600, 1000)])
+    expect refusal(withdraw(bo, duet, :sound, 100, 500)) == "422 not_original"
+    expect withdraw(bo, duet, :sound, 0, 100).json_at("borrowed") == "[]"
+    expect withdraw(bo, duet, :sound, 99, 150).json_at("borrowed")
+      == `[{"start_ms":100,"end_ms":150,"origin_clip_id":1,"origin_start_ms":600}]`
+  })
+}
+
+test "a track that has used up its withdrawals can still be withdrawn whole" {
+  set_time_limit(2m)
+  with_server(() => {
+    ann = add_account("ann")
+    song = publish(ann, [original(1000)])
+    for at in 0..200 {
+      expect withdraw(ann, song, :sound, at, at + 1).status() == 201
+    }
+
+    expect refusal(withdraw(ann, song, :sound, 0, 999)) == "409 too_many_withdrawals"
+    expect withdraw(ann, song, :picture, 0, 999).status() == 201
+    expect withdraw(ann, song, :sound, 0, 1000).status() == 201
+  })
+}

@@ -8,7 +8,7 @@ import server/verbs { Verbs }
 import ./access
 import ./clips
 import ./lineage { Cut, Footage, Run }
-import ./spans { Track }
+import ./spans { Span, Track }
 import ./timelines { Excerpt, Timeline }
 
 pub fn add_routes(edit router: http.Router<Text>) {
@@ -27,6 +27,14 @@ fn list_origins(
   clip = clips.get(edit tx, id)
   runs = access.runs().where("clip_id = {clip.id} and track = {of.track}")
   tx.page<Run>(runs, "start_ms", paging.page())
+}
+
+// Returns the runs of a span of a track, trimmed to fit it.
+pub fn within(edit tx: Tx, clip_id: Int, track: Track, span: Span) -> List<Run> {
+  runs = tx.all<Run>(
+    "select * from {access.runs()} where clip_id = {clip_id} and track = {track} order by start_ms"
+  )
+  runs.filter_map(run => run.trimmed(span.start_ms, span.end_ms))
 }
 
 // A loop of a loop multiplies the runs, so without this a few small requests could save millions.

@@ -1,0 +1,86 @@
+// A creator withdraws a passage of their clip, and moderators see that they have.
+//
+// A withdrawal reaches the runs whose origin is in its passage. No run has its origin in an
+// excerpt, so what the clip only borrowed is never withdrawn with it.
+import error
+import format
+import json { Json }
+import sql { Row }
+import server/db { Page, Tx }
+import server/http { Created }
+import server/owned
+import server/row
+import server/verbs { Verbs }
+import ./access { Creator, Moderator }
+import ./clips { Clip }
+import ./lineage { Run }
+import ./origins
+import ./spans { Ms, Span, Track }
+
+pub fn add_routes(edit router: http.Router<Text>) {
+  router.change("POST /clips/:id/withdrawals", withdraw)
+  router.read("GET /withdrawals", list_withdrawals)
+}
+
+// A new clip is compared with each withdrawal of its origins, so this bounds that work.
+const max_withdrawals_per_track = 200
+
+data NewWithdrawal is Json { track: Track, start_ms: Ms, end_ms: Ms }
+  where start_ms < end_ms, "must end after it starts"
+
+pub data Withdrawal is Json, Row {
+  id: Int,
+  clip_id: Int,
+  track: Track,
+  start_ms: Ms,
+  end_ms: Ms,
+  withdrawn_at: Moment,
+}
+
+// `borrowed` is the parts of the passage that weren't withdrawn, with where they were first made.
+data Receipt is Json { withdrawal: format.Flat<Withdrawal>, borrowed: List<Run> }
+
+fn withdraw(creator: Creator, edit tx: Tx, id: Int, new: NewWithdrawal) -> Created<Receipt> {
+  clip = clips.get_own(edit tx, creator, id)
+  if new.end_ms > clip.duration_ms { fail clips.past_end("end_ms", clip.duration_ms) }
+
+  span = Span { start_ms: new.start_ms, end_ms: new.end_ms }
+  runs = origins.within(edit tx, clip.id, new.track, span)
+  if not runs.any(run => run.origin_clip_id == clip.id) {
+    fail error.new(422, "All of that passage was first made in other clips.", code: "not_original")
+  }
+
+  check_quota(edit tx, clip, new.track, span)
+  withdrawal = tx.execute_one<Withdrawal>("""
+    insert into {access.withdrawals_to_add()} (clip_id, track, start_ms, end_ms)
+    values ({clip.id}, {new.track}, {span.start_ms}, {span.end_ms})
+    on conflict (clip_id, track, start_ms, end_ms) do nothing returning *
+    """)
+    else fail error.conflict("That passage is withdrawn already.", code: "already_withdrawn")
+
+  Created(Receipt {
+    withdrawal: format.Flat(withdrawal),
+    borrowed: runs.filter(run => run.origin_clip_id != clip.id),
+  })
+}
+
+// The whole track can always be withdrawn, so the quota never keeps a creator's work in use.
+fn check_quota(edit tx: Tx, clip: Clip, track: Track, span: Span) {
+  if span.length() == clip.duration_ms { return }
+
+  count = row.required(
+    tx.one<Int>(
+      "select count(*) from {access.withdrawals()} where clip_id = {clip.id} and track = {track}"
+    )
+  )
+  if count >= max_withdrawals_per_track {
+    fail error.conflict(
+      "That track has {count} withdrawals, so now it can only be withdrawn whole.",
+      code: "too_many_withdrawals",
+    )
+  }
+}
+
+fn list_withdrawals(_: Moderator, paging: owned.Wanted<1000>) -> Page<Withdrawal> {
+  db.page<Withdrawal>(access.withdrawals(), "id desc", paging.page())
+}
