@@ -73,5 +73,9 @@ pub Migrations is db.Schema {
           check (0 <= start_ms and start_ms < end_ms))
         """,
     ),
+    db.step(
+      "index_run_by_origin",
+      "create index run_by_origin on run (origin_clip_id, track, clip_id, start_ms)",
+    ),
   ]
 }

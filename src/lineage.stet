@@ -194,3 +194,18 @@ pub fn Run.trimmed(self, start: Int, end: Int) -> Run? {
   if start_ms >= end_ms { return none }
   Run { ..self, start_ms, end_ms, origin_start_ms: @origin_start_ms + (start_ms - @start_ms) }
 }
+
+// Returns the part of this run that plays the given passage of its origin, if there is one.
+pub fn Run.part_made_in(self, passage: Span) -> Run? {
+  // No moment of the passage is missed, and no other moment is caught with it.
+  claim every at: Int {
+    (result is some(part) and part.has(at)) == (@has(at) and passage.has(@origin_of(at).at))
+  }
+
+  claim every at: Int {
+    if result is some(part) { part.origin_of(at) == @origin_of(at) }
+  }
+
+  shift = @start_ms - @origin_start_ms
+  @trimmed(passage.start_ms + shift, passage.end_ms + shift)
+}

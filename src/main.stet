@@ -10,6 +10,7 @@ import server/db { Db, Tx }
 import server/http
 import ./access { Role }
 import ./accounts
+import ./affected
 import ./clips
 import ./credits
 import ./database
@@ -26,6 +27,7 @@ fn add_routes(edit router: http.Router<Text>) {
   trails.add_routes(edit router)
   credits.add_routes(edit router)
   withdrawals.add_routes(edit router)
+  affected.add_routes(edit router)
   router.health("/healthz", () => true)
 }
 

@@ -338,3 +338,71 @@ test "a track that has used up its withdrawals can still be withdrawn whole" {
     expect withdraw(ann, song, :sound, 0, 1000).status() == 201
   })
 }
+
+// ## Affected spans
+
+data AffectedSpan is json.Json {
+  withdrawal_id: Int,
+  clip_id: Int,
+  track: Track,
+  start_ms: Int,
+  end_ms: Int,
+  origin_start_ms: Int,
+}
+
+// Each span is written as its clip, track and times, and its start in the original.
+fn affected_at(client: TestClient, path: Str) -> List<Text> {
+  all_items<AffectedSpan>(client, "{path}/affected?limit=2").map(
+    span => "{span.clip_id} {span.track} {span.start_ms}-{span.end_ms} @{span.origin_start_ms}"
+  )
+}
+
+test "a withdrawal marks just its own material, in every descendant" {
+  with_server(() => {
+    (ann, bo, mo) = (add_account("ann"), add_account("bo"), add_account("mo", :moderator))
+    song = publish(ann, [original(1000)])
+    duet = publish(bo, [original(100), excerpt(song, 300, 700)])
+    trimmed = publish(bo, [excerpt(duet, 150, 250)])
+    looped = publish(bo, [excerpt(trimmed, 99, 100), excerpt(trimmed, 0, 51)])
+    cut_around = publish(bo, [excerpt(duet, 0, 200), excerpt(duet, 300, 500)])
+    _ = post_clip(bo, [original(1000)], [excerpt(song, 0, 1000)])
+
+    id = withdraw(ann, song, :sound, 400, 500).int_at("id")
+    expect affected_at(mo, "/withdrawals/{id}") == [
+      "{song} sound 400-500 @400",
+      "{duet} sound 200-300 @400",
+      "{trimmed} sound 50-100 @400",
+      "{looped} sound 0-1 @449",
+      "{looped} sound 51-52 @400",
+    ]
+    expect affected_at(anonymous(), "/clips/{cut_around}").is_empty()
+    expect ann.get("/withdrawals/{id}/affected").status() == 403
+    expect mo.get("/withdrawals/99/affected").status() == 404
+  })
+}
+
+test "withdrawing a remix leaves alone what it borrowed, there and everywhere else" {
+  with_server(() => {
+    (ann, bo, cy) = (add_account("ann"), add_account("bo"), add_account("cy"))
+    song = publish(ann, [original(1000)])
+    duet = publish(bo, [excerpt(song, 0, 100), original(100), excerpt(song, 100, 200)])
+    echo = publish(cy, [excerpt(duet, 50, 300)])
+    id = withdraw(bo, duet, :picture, 0, 300).int_at("id")
+    expect affected_at(admin(), "/withdrawals/{id}")
+      == ["{duet} picture 100-200 @100", "{echo} picture 50-150 @100"]
+  })
+}
+
+test "anyone can see which spans of a clip are withdrawn, by each withdrawal" {
+  with_server(() => {
+    ann = add_account("ann")
+    song = publish(ann, [original(1000)])
+    chorus = publish(ann, [excerpt(song, 100, 200)])
+    _ = withdraw(ann, song, :sound, 0, 150)
+    _ = withdraw(ann, song, :sound, 140, 160)
+    _ = withdraw(ann, song, :picture, 199, 1000)
+    expect affected_at(anonymous(), "/clips/{chorus}")
+      == ["2 sound 0-50 @100", "2 sound 40-60 @140", "2 picture 99-100 @199"]
+    expect anonymous().get("/clips/99/affected").status() == 404
+  })
+}

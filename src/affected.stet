@@ -1,0 +1,80 @@
+// Finds the spans of clips that hold withdrawn material.
+//
+// Nothing is saved about them. Each is where a run meets a withdrawal of its origin, so there's no
+// tree of descendants to walk, and no mark that could be missed or go stale.
+import error
+import format
+import json { Json }
+import sql { Row }
+import server/db { Page, PageRequest, Tx }
+import server/http { Anyone }
+import server/owned
+import server/verbs { Verbs }
+import ./access { Moderator }
+import ./clips
+import ./lineage { Run }
+import ./spans { Ms, Span, Track }
+import ./withdrawals { Withdrawal }
+
+pub fn add_routes(edit router: http.Router<Text>) {
+  router.query("GET /withdrawals/:id/affected", list_for_withdrawal)
+  router.query("GET /clips/:id/affected", list_for_clip)
+}
+
+type Paging = owned.Wanted<1000>
+
+// A span of a clip's track that holds withdrawn material, and where that was first made.
+data Affected is Json { withdrawal_id: Int, clip_id: Int, track: Track, part: format.Flat<Run> }
+
+// A whole run, and a withdrawal that reaches some of it.
+data Overlap is Row {
+  withdrawal_id: Int,
+  withdrawn_start_ms: Ms,
+  withdrawn_end_ms: Ms,
+  clip_id: Int,
+  track: Track,
+  run: Run,
+}
+
+fn overlaps() -> sql.Rows<Overlap> {
+  """
+    select withdrawal.id as withdrawal_id, withdrawal.start_ms as withdrawn_start_ms,
+      withdrawal.end_ms as withdrawn_end_ms, run.*
+    from {access.runs()} join {access.withdrawals()}
+      on withdrawal.clip_id = run.origin_clip_id and withdrawal.track = run.track
+      and withdrawal.start_ms < run.origin_start_ms + (run.end_ms - run.start_ms)
+      and withdrawal.end_ms > run.origin_start_ms
+    """
+}
+
+fn Overlap.affected(self) -> Affected {
+  withdrawn = Span { start_ms: @withdrawn_start_ms, end_ms: @withdrawn_end_ms }
+  part = @run.part_made_in(withdrawn) else panic("the query only returns runs that overlap")
+  Affected {
+    withdrawal_id: @withdrawal_id,
+    clip_id: @clip_id,
+    track: @track,
+    part: format.Flat(part),
+  }
+}
+
+fn page_of(edit tx: Tx, rows: sql.Rows<Overlap>, wanted: PageRequest) -> Page<Affected> {
+  page = tx.page<Overlap>(rows, "clip_id, start_ms, withdrawal_id", wanted)
+  Page { items: page.items.map(overlap => overlap.affected()), next: page.next }
+}
+
+fn list_for_withdrawal(_: Moderator, edit tx: Tx, id: Int, paging: Paging) -> Page<Affected> {
+  withdrawal = error.found(tx.find<Withdrawal>(access.withdrawals(), id))
+
+  // The id implies the rest, but with it Postgres can read a page in the order of run_by_origin.
+  rows = overlaps().where(
+    "withdrawal_id = {id} and origin_clip_id = {withdrawal.clip_id} and track = {withdrawal.track}"
+  )
+  page_of(edit tx, rows, paging.page())
+}
+
+// This is public, so that a remixer can see what to cut around.
+fn list_for_clip(_: Anyone, edit tx: Tx, id: Int, paging: Paging) -> Page<Affected> {
+  clip = clips.get(edit tx, id)
+  page_of(edit tx, overlaps().where("clip_id = {clip.id}"), paging.page())
+}
