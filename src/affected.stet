@@ -58,6 +58,23 @@ fn Overlap.affected(self) -> Affected {
   }
 }
 
+// Fails if the clip, which this transaction has just added, holds any withdrawn material. It asks
+// what moderators ask, so the two can't disagree.
+pub fn check_clear(edit tx: Tx, clip_id: Int) {
+  withdrawals.hold_off_withdrawals(edit tx)
+  overlap = tx.one<Overlap>("""
+    select * from {overlaps()} overlap where clip_id = {clip_id}
+    order by start_ms, withdrawn_start_ms, withdrawal_id limit 1
+    """)
+    else return
+
+  Run { start_ms, end_ms, origin_clip_id, .. } = overlap.affected().part.value
+  fail error.conflict(
+    "The {overlap.track} from {start_ms} to {end_ms} ms was withdrawn from clip {origin_clip_id}.",
+    code: "withdrawn",
+  )
+}
+
 fn page_of(edit tx: Tx, rows: sql.Rows<Overlap>, wanted: PageRequest) -> Page<Affected> {
   page = tx.page<Overlap>(rows, "clip_id, start_ms, withdrawal_id", wanted)
   Page { items: page.items.map(overlap => overlap.affected()), next: page.next }

@@ -1,8 +1,10 @@
 // These tests run the real server beside an empty database, on a simulated network and clock.
 import json
 import keys { FakeKeys }
+import sql
+import tasks
 import server/db { Schema }
-import server/scenarios { Reply, TestClient, anonymous, as_user }
+import server/scenarios { Reply, TestClient, anonymous, as_user, set_peer, wait }
 import server/test_db
 import ./lineage { Run }
 import ./spans { Ms, Track, max_clip_ms }
@@ -329,10 +331,12 @@ test "a track that has used up its withdrawals can still be withdrawn whole" {
   with_server(() => {
     ann = add_account("ann")
     song = publish(ann, [original(1000)])
-    for at in 0..200 {
+    for at in 0..198 {
       expect withdraw(ann, song, :sound, at, at + 1).status() == 201
     }
 
+    at_once = tasks.map_index(5, i => withdraw(ann, song, :sound, 500, 501 + i).status())
+    expect at_once.sorted() == [201, 201, 409, 409, 409]
     expect refusal(withdraw(ann, song, :sound, 0, 999)) == "409 too_many_withdrawals"
     expect withdraw(ann, song, :picture, 0, 999).status() == 201
     expect withdraw(ann, song, :sound, 0, 1000).status() == 201
@@ -404,5 +408,94 @@ test "anyone can see which spans of a clip are withdrawn, by each withdrawal" {
     expect affected_at(anonymous(), "/clips/{chorus}")
       == ["2 sound 0-50 @100", "2 sound 40-60 @140", "2 picture 99-100 @199"]
     expect anonymous().get("/clips/99/affected").status() == 404
+  })
+}
+
+// ## Reusing withdrawn material
+
+test "one withdrawn millisecond stops a new clip, however it was come by" {
+  with_server(() => {
+    (ann, bo) = (add_account("ann"), add_account("bo"))
+    song = publish(ann, [original(1000)])
+    duet = publish(bo, [original(100), excerpt(song, 300, 700)])
+    _ = withdraw(ann, song, :sound, 400, 500)
+
+    refused = post_clip(bo, [original(9), excerpt(duet, 100, 201)], [original(110)])
+    expect refusal(refused) == "409 withdrawn"
+    expect refused.text_at("error") == "The sound from 109 to 110 ms was withdrawn from clip 1."
+    expect refusal(post_clip(bo, [excerpt(duet, 299, 309)], [original(10)])) == "409 withdrawn"
+    expect refusal(post_clip(ann, [excerpt(song, 0, 1000)], [original(1000)])) == "409 withdrawn"
+    expect count_clips() == 2
+
+    cut_around = [excerpt(duet, 0, 200), excerpt(duet, 300, 500)]
+    expect post_clip(bo, cut_around, [excerpt(duet, 0, 400)]).status() == 201
+  })
+}
+
+// Returns how many spans a moderator sees, who looks as soon as the withdrawal is answered.
+fn withdraw_and_count(creator: TestClient, clip_id: Int) -> Int {
+  id = withdraw(creator, clip_id, :sound, 0, 1).int_at("id")
+  affected_at(admin(), "/withdrawals/{id}").size
+}
+
+// The database is slowed down, so that a withdrawal can be sent at each stage of a clip's saving.
+test "a clip that races a withdrawal is refused, or is on the moderators' first list" {
+  set_time_limit(2m)
+  with_server(() => {
+    (ann, bo) = (add_account("ann"), add_account("bo"))
+    set_peer("sql", :slow(10ms))
+    var statuses = Set<Int>()
+    for delay in 0..40 {
+      song = publish(ann, [original(100)])
+      remix = [excerpt(song, 0, 100)]
+      (published, listed) = tasks.all(
+        () => post_clip(bo, remix, remix),
+        () => {
+          wait(7ms * delay)
+          withdraw_and_count(ann, song)
+        },
+      )
+      statuses.add(published.status())
+      expect listed == if published.status() == 201 { 2 } else { 1 }
+    }
+
+    expect statuses == Set.of([201, 409])
+  })
+}
+
+// With this, a new clip's commit waits while the test holds lock 99.
+const pausable_commits: Sql = """
+  create function pause() returns trigger language plpgsql as
+    'begin perform pg_advisory_xact_lock(99); return null; end';
+  create constraint trigger pause after insert on clip deferrable initially deferred
+    for each row execute function pause()
+  """
+
+fn pause_commits(time: Duration) {
+  with db.Pool = db.new_pool(), Db = test_db.of_scene() {
+    db.transaction_no_retry(tx => {
+      _ = tx.one<Text>("select pg_advisory_xact_lock(99)::text")
+      wait(time)
+    })
+  }
+}
+
+test "a withdrawal waits for a clip that has been cleared, but is slow to commit" {
+  test_db.run(main, database.Migrations.steps, inserts: [pausable_commits], () => {
+    (ann, bo) = (add_account("ann"), add_account("bo"))
+    song = publish(ann, [original(100)])
+    remix = [excerpt(song, 0, 100)]
+    (_, published, listed) = tasks.all(
+      () => pause_commits(2s),
+      () => {
+        wait(500ms)
+        post_clip(bo, remix, remix)
+      },
+      () => {
+        wait(1s)
+        withdraw_and_count(ann, song)
+      },
+    )
+    expect published.status() == 201 and listed == 2
   })
 }

@@ -7,6 +7,7 @@ import server/http { Created }
 import server/row
 import server/verbs { Verbs }
 import ./access { Creator }
+import ./affected
 import ./clips
 import ./origins
 import ./spans { Length, Track, max_clip_ms }
@@ -43,6 +44,7 @@ fn publish(creator: Creator, edit tx: Tx, new: NewClip) -> Created<Published> {
     origins.save(edit tx, clip.id, track, new.timeline(track))
   }
 
+  affected.check_clear(edit tx, clip.id)
   Created(clip)
 }
 

@@ -50,6 +50,7 @@ fn withdraw(creator: Creator, edit tx: Tx, id: Int, new: NewWithdrawal) -> Creat
     fail error.new(422, "All of that passage was first made in other clips.", code: "not_original")
   }
 
+  hold_off_clips(edit tx)
   check_quota(edit tx, clip, new.track, span)
   withdrawal = tx.execute_one<Withdrawal>("""
     insert into {access.withdrawals_to_add()} (clip_id, track, start_ms, end_ms)
@@ -84,3 +85,18 @@ fn check_quota(edit tx: Tx, clip: Clip, track: Track, span: Span) {
 fn list_withdrawals(_: Moderator, paging: owned.Wanted<1000>) -> Page<Withdrawal> {
   db.page<Withdrawal>(access.withdrawals(), "id desc", paging.page())
 }
+
+// ## Taking turns with new clips
+// A clip shares this lock from its check to its commit, and a withdrawal holds it alone. So a clip
+// either sees a withdrawal, or is saved before that's answered and is on its list from the start.
+// Postgres grants it in order, which it doesn't a shared lock on the origins' rows, where a stream
+// of remixes could keep a withdrawal waiting forever.
+
+const lock_key: Sql = "hashtext(current_schema() || '.withdrawal')"
+
+// A later statement sees every withdrawal, and no other is made until this transaction ends.
+pub fn hold_off_withdrawals(edit tx: Tx) {
+  tx.execute("select pg_advisory_xact_lock_shared({lock_key})")
+}
+
+fn hold_off_clips(edit tx: Tx) { tx.execute("select pg_advisory_xact_lock({lock_key})") }
