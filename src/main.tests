@@ -1,6 +1,7 @@
 // These tests run the real server beside an empty database, on a simulated network and clock.
 import json
 import keys { FakeKeys }
+import random
 import sql
 import tasks
 import server/db { Schema }
@@ -497,5 +498,198 @@ test "a withdrawal waits for a clip that has been cleared, but is slow to commit
       },
     )
     expect published.status() == 201 and listed == 2
+  })
+}
+
+// ## A plain model
+// It keeps every millisecond of every track, and copies them for an excerpt. It's written from the
+// spec, and calls none of the server's code.
+
+// One millisecond, as the clips and times that it came through. The last is its original.
+type Frame = List<(Int, Int)>
+
+data ModelClip { creator: Int, sound: List<Frame>, picture: List<Frame> }
+data ModelWithdrawal { id: Int, track: Track, originals: Set<(Int, Int)> }
+data Model { clips: Map<Int, ModelClip> = Map(), withdrawals: List<ModelWithdrawal> = [] }
+
+const model_creators: List<Text> = ["ann", "bo", "cy"]
+
+fn ModelClip.frames(self, track: Track) -> [Frame] {
+  if track == :sound { @sound } else { @picture }
+}
+
+fn original_of(frame: Frame) -> (Int, Int) { frame[frame.size - 1] }
+
+fn ModelWithdrawal.covers(self, track: Track, frame: Frame) -> Bool {
+  track == @track and @originals.has(original_of(frame))
+}
+
+// Returns random segments, and their frames. Those don't have the new clip in them yet.
+fn Model.draw_track(
+  self,
+  edit rng: random.Rng,
+  track: Track,
+  length: Int,
+) -> (List<Segment>, List<Frame>) {
+  var segments = List<Segment>(), frames = List<Frame>()
+  while frames.size < length {
+    wanted = 1 + rng.below(length - frames.size)
+    if @clips.is_empty() or rng.below(4) == 0 {
+      segments.push(original(wanted))
+      frames.grow_by(wanted, [])
+      continue
+    }
+
+    // Newer clips are likelier, so that the chains get long.
+    id = @clips.keys()[max(rng.below(@clips.size), rng.below(@clips.size))]
+    source = @clips[id].frames(track)
+    taken = min(wanted, source.size)
+    start = rng.below(source.size - taken + 1)
+    segments.push(excerpt(id, start, start + taken))
+    frames.extend(source[start..start + taken])
+  }
+
+  (segments, frames)
+}
+
+fn placed_in(clip_id: Int, frames: [Frame]) -> List<Frame> {
+  List.filled_by(frames.size, at => [(clip_id, at)] + frames[at])
+}
+
+fn Model.try_publishing(edit self, edit rng: random.Rng, clients: [TestClient]) {
+  (creator, length) = (rng.below(clients.size), 1 + rng.below(10))
+  (sound, sound_frames) = @draw_track(edit rng, :sound, length)
+  (picture, picture_frames) = @draw_track(edit rng, :picture, length)
+  drawn = ModelClip { creator, sound: sound_frames, picture: picture_frames }
+  reply = post_clip(clients[creator], sound, picture)
+
+  is_barred = @withdrawals.any(withdrawal => {
+    drawn.frames(withdrawal.track)
+      .any(frame => not frame.is_empty() and withdrawal.covers(withdrawal.track, frame))
+  })
+
+  if is_barred {
+    expect refusal(reply) == "409 withdrawn"
+    return
+  }
+
+  id = reply.int_at("id")
+  @clips[id] = ModelClip {
+    creator,
+    sound: placed_in(id, drawn.sound),
+    picture: placed_in(id, drawn.picture),
+  }
+}
+
+fn Model.try_withdrawing(edit self, edit rng: random.Rng, clients: [TestClient]) {
+  clip_id = @clips.keys()[rng.below(@clips.size)]
+  track = Track.all[rng.below(2)]
+  frames = @clips[clip_id].frames(track)
+  start = rng.below(frames.size)
+  end = start + 1 + rng.below(frames.size - start)
+  originals = Set.of(frames[start..end].filter(frame => frame.size == 1).map(frame => frame[0]))
+  if @withdrawals.any(earlier => earlier.track == track and earlier.originals == originals) {
+    return  // It may be the same passage, which another test covers.
+  }
+
+  reply = withdraw(clients[@clips[clip_id].creator], clip_id, track, start, end)
+  if originals.is_empty() {
+    expect refusal(reply) == "422 not_original"
+  } else {
+    @withdrawals.push(ModelWithdrawal { id: reply.int_at("id"), track, originals })
+  }
+}
+
+fn Model.expect_origins(self, id: Int, track: Track) {
+  frames = @clips[id].frames(track)
+  var listed = List<(Int, Int)>()
+  for run in all_items<Run>(anonymous(), "/clips/{id}/origins?track={track}") {
+    expect run.start_ms == listed.size
+    for offset in 0..run.end_ms - run.start_ms {
+      listed.push((run.origin_clip_id, run.origin_start_ms + offset))
+    }
+  }
+
+  expect listed == frames.map(frame => original_of(frame))
+}
+
+fn Model.expect_trail(self, id: Int, track: Track, at_ms: Int) {
+  trail = trail_of(id, track, at_ms)
+  steps = @clips[id].frames(track)[at_ms]
+    .map(((clip_id, at)) => "{model_creators[@clips[clip_id].creator]} {clip_id}@{at}")
+  expect steps_of(trail) == steps
+  expect trail.json_at("origin") == trail.json_at("steps.{steps.size - 1}")
+}
+
+fn Model.time_by(self, creator: Int, frames: [Frame]) -> Int {
+  frames.count(frame => @clips[original_of(frame).0].creator == creator)
+}
+
+fn Model.expect_credits(self, id: Int) {
+  clip = @clips[id]
+  totals = List.filled_by(model_creators.size, creator => {
+    (model_creators[creator], @time_by(creator, clip.picture), @time_by(creator, clip.sound))
+  })
+
+  expect credits_of(id).sorted() == totals.filter(total => total.1 + total.2 > 0)
+}
+
+// A withdrawal, a clip, a track, a millisecond of it, and that millisecond's time in the original.
+type Mark = (Int, Int, Int, Int, Int)
+
+fn Model.marks(self) -> List<Mark> {
+  var marks = List<Mark>()
+  for withdrawal in @withdrawals {
+    for id, clip in @clips {
+      for track in Track.all {
+        for at, frame in clip.frames(track) {
+          if withdrawal.covers(track, frame) {
+            marks.push((withdrawal.id, id, Int(track), at, original_of(frame).1))
+          }
+        }
+      }
+    }
+  }
+
+  marks.sorted()
+}
+
+fn marks_at(paths: [Text]) -> List<Mark> {
+  var marks = List<Mark>()
+  for span in paths.flat_map(path => all_items<AffectedSpan>(admin(), "{path}/affected?limit=5")) {
+    for at in span.start_ms..span.end_ms {
+      origin_at = span.origin_start_ms + at - span.start_ms
+      marks.push((span.withdrawal_id, span.clip_id, Int(span.track), at, origin_at))
+    }
+  }
+
+  marks.sorted()
+}
+
+test "the server agrees with a model that keeps every millisecond" (seed: u64) {
+  set_time_limit(10m)
+  with_server(() => {
+    clients = model_creators.map(name => add_account(name))
+    var model = Model {}, rng = random.new(seed)
+    for turn in 0..18 {
+      if turn >= 6 and rng.below(2) == 0 {
+        model.try_withdrawing(edit rng, clients)
+      } else {
+        model.try_publishing(edit rng, clients)
+      }
+    }
+
+    expect count_clips() == model.clips.size
+    for id, clip in model.clips {
+      model.expect_credits(id)
+      for track in Track.all {
+        model.expect_origins(id, track)
+        model.expect_trail(id, track, rng.below(clip.sound.size))
+      }
+    }
+
+    expect marks_at(model.withdrawals.map(withdrawal => "/withdrawals/{withdrawal.id}"))
+      == model.marks()
+    expect marks_at(model.clips.keys().map(id => "/clips/{id}")) == model.marks()
   })
 }
