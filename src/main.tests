@@ -4,7 +4,9 @@ import keys { FakeKeys }
 import random
 import sql
 import tasks
+import server/access_test { Customer }
 import server/db { Schema }
+import server/request_search
 import server/scenarios { Reply, TestClient, anonymous, as_user, set_peer, wait }
 import server/test_db
 import ./lineage { Run }
@@ -499,6 +501,32 @@ test "a withdrawal waits for a clip that has been cleared, but is slow to commit
     )
     expect published.status() == 201 and listed == 2
   })
+}
+
+// ## Every route
+
+fn set_up_creator(name: Str) -> Customer {
+  creator = add_account(name)
+  song = publish(creator, [original(10)])
+  remix = publish(creator, [excerpt(song, 2, 8), original(2)])
+  id = withdraw(creator, song, :sound, 3, 4).int_at("id")
+  _ = trail_of(remix, :sound, 0)
+  _ = admin().get("/withdrawals/{id}/affected")
+  Customer { people: [creator], staff: [admin()], staff_only: ["/accounts/*", "/withdrawals/*"] }
+}
+
+// This finds each route by itself, including any that's added later.
+test "a creator can't change another's records, or use the staff's routes" {
+  set_time_limit(5m)
+  access_test.run(with_server, set_up_creator, [
+    :shared("GET /clips/*"),
+    :shared("POST /clips"),  // A clip may excerpt anyone's.
+  ])
+}
+
+test "no sequence of requests makes the server panic or answer 500" (seed: request_search.Seed) {
+  set_time_limit(5m)
+  request_search.run(with_server, seed, set_up_creator)
 }
 
 // ## A plain model
