@@ -1,0 +1,89 @@
+#!/usr/bin/env python3
+"""Sends each route the most that the limits allow, and prints how long it took."""
+import contextlib
+import time
+
+from service import excerpt, original, running
+
+HOUR = 3_600_000
+
+
+@contextlib.contextmanager
+def timed(name):
+    start = time.monotonic()
+    yield
+    print(f"{time.monotonic() - start:6.2f} s  {name}")
+
+
+def most_fragmented(server):
+    ann, bo = server.add_creator("ann"), server.add_creator("bo")
+    song = server.publish(ann, [original(HOUR)])
+    bar = server.publish(bo, [excerpt(song, 1000 * i, 1000 * i + 360) for i in range(10)])
+    with timed("publish an hour of 1,000 segments and 10,000 runs a track"):
+        loop = server.publish(bo, [excerpt(bar, 0, 3600)] * 1000)
+
+    # These fall between the pieces that were used, so each is compared and none matches.
+    for track in ("sound", "picture"):
+        for i in range(200):
+            server.withdraw(ann, song, track, 360 + i, 1000)
+    whole_loop = [excerpt(loop, 3600 * i, 3600 * (i + 1)) for i in range(1000)]
+    with timed("excerpt all of it, past 200 withdrawals a track"):
+        echo = server.publish(bo, whole_loop)
+    with timed("refuse 3,600,000 borrowed runs"):
+        beat = server.publish(bo, [excerpt(song, 0, 1)] * 1000)
+        buzz = server.publish(bo, [excerpt(beat, 0, 1000)] * 10)
+        status, reply = server.try_publishing(bo, [excerpt(buzz, 0, 10_000)] * 360)
+        assert (status, reply["code"]) == (422, "too_fragmented")
+
+    with timed("read its timelines, origins, credits and last moment"):
+        assert server.get(f"/clips/{echo}")["sound"] == whole_loop
+        assert len(server.items(f"/clips/{echo}/origins?track=sound")) == 10_000
+        [credit] = server.get(f"/clips/{echo}/credits")["credits"]
+        assert (credit["creator_name"], credit["picture_ms"]) == ("ann", HOUR)
+        trail = server.get(f"/clips/{echo}/trail?track=picture&at_ms={HOUR - 1}")
+        assert trail["origin"]["at_ms"] == 9359
+        assert server.items(f"/clips/{echo}/affected?limit=1000") == []
+
+    with timed("withdraw the song, and list what it affects"):
+        withdrawal = server.withdraw(ann, song, "sound", 0, HOUR)
+        spans = server.items(f"/withdrawals/{withdrawal['id']}/affected?limit=1000")
+        assert len(spans) == 1 + 10 + 10_000 + 10_000 + 1000 + 10_000
+    with timed("refuse it now"):
+        status, reply = server.try_publishing(bo, whole_loop)
+        assert (status, reply["code"]) == (409, "withdrawn")
+
+
+def mostly_borrowed(server):
+    cy = server.add_creator("cy")
+    beat = server.publish(cy, [original(1)])
+    bar = server.publish(cy, [excerpt(beat, 0, 1)] * 1000)
+    loop = server.publish(cy, [excerpt(bar, 0, 1000)] * 10 + [original(1)])
+    with timed("withdraw a passage that borrows 10,000 runs"):
+        assert len(server.withdraw(cy, loop, "sound", 0, 10_001)["borrowed"]) == 10_000
+
+
+def deepest(server):
+    di = server.add_creator("di")
+    first = last = server.publish(di, [original(2000)])
+    with timed("publish 1,500 generations, each a millisecond shorter"):
+        for length in range(2000, 500, -1):
+            last = server.publish(di, [excerpt(last, 1, length)])
+
+    with timed("follow a moment through them"):
+        trail = server.get(f"/clips/{last}/trail?track=sound&at_ms=0")
+        assert len(trail["steps"]) == 1000 and not trail["is_complete"]
+        assert (trail["origin"]["clip_id"], trail["origin"]["at_ms"]) == (first, 1500)
+        step = trail["steps"][-1]
+        rest = server.get(f"/clips/{step['clip_id']}/trail?track=sound&at_ms={step['at_ms']}")
+        assert len(rest["steps"]) == 502 and rest["is_complete"]
+
+    with timed("withdraw a millisecond that 1,000 of them kept"):
+        withdrawal = server.withdraw(di, first, "sound", 1000, 1001)
+        spans = server.items(f"/withdrawals/{withdrawal['id']}/affected?limit=1000")
+        assert [span["start_ms"] for span in spans] == list(range(1000, -1, -1))
+
+
+with running() as server:
+    most_fragmented(server)
+    mostly_borrowed(server)
+    deepest(server)

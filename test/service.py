@@ -1,0 +1,85 @@
+"""Starts the built program and calls it, for the scripts in this folder."""
+import contextlib
+import http.client
+import json
+import os
+import subprocess
+import time
+
+ADMIN_TOKEN = "the-admin-token-for-scripts"
+
+
+def original(duration_ms):
+    return {"type": "original", "duration_ms": duration_ms}
+
+
+def excerpt(clip_id, start_ms, end_ms):
+    return {"type": "excerpt", "clip_id": clip_id, "start_ms": start_ms, "end_ms": end_ms}
+
+
+class Server:
+    def __init__(self, port):
+        self.port = port
+
+    def call(self, method, path, body=None, token=None):
+        headers = {"content-type": "application/json"}
+        if token:
+            headers["authorization"] = f"Bearer {token}"
+        with contextlib.closing(http.client.HTTPConnection("127.0.0.1", self.port, 60)) as link:
+            link.request(method, path, None if body is None else json.dumps(body), headers)
+            reply = link.getresponse()
+            return reply.status, json.load(reply)
+
+    def get(self, path):
+        status, reply = self.call("GET", path, token=ADMIN_TOKEN)
+        assert status == 200, (path, status, reply)
+        return reply
+
+    def post(self, path, body, token):
+        status, reply = self.call("POST", path, body, token)
+        assert status == 201, (path, status, reply)
+        return reply
+
+    def items(self, path):
+        """Reads every page of a list. The path has to have a query already."""
+        page = self.get(path)
+        items = page["items"]
+        while "next" in page:
+            page = self.get(f"{path}&after={page['next']}")
+            items += page["items"]
+        return items
+
+    def add_creator(self, name):
+        account = self.post("/accounts", {"name": name, "role": "creator"}, ADMIN_TOKEN)
+        return self.post(f"/accounts/{account['id']}/token", None, ADMIN_TOKEN)["token"]
+
+    def try_publishing(self, token, both):
+        return self.call("POST", "/clips", {"title": "t", "sound": both, "picture": both}, token)
+
+    def publish(self, token, both):
+        status, reply = self.try_publishing(token, both)
+        assert status == 201, (status, reply)
+        return reply["id"]
+
+    def withdraw(self, token, clip_id, track, start_ms, end_ms):
+        passage = {"track": track, "start_ms": start_ms, "end_ms": end_ms}
+        return self.post(f"/clips/{clip_id}/withdrawals", passage, token)
+
+
+@contextlib.contextmanager
+def running(copy=0):
+    port = int(os.environ["PORT"]) + copy
+    settings = {**os.environ, "PORT": str(port), "ADMIN_TOKEN": ADMIN_TOKEN}
+    with open(f"server-{copy}.log", "w") as log:
+        process = subprocess.Popen([os.environ["PROGRAM"]], env=settings, stdout=log, stderr=log)
+    try:
+        server = Server(port)
+        for _ in range(600):
+            with contextlib.suppress(ConnectionError):
+                server.get("/withdrawals")
+                break
+            time.sleep(0.1)
+        yield server
+    finally:
+        process.terminate()
+        process.wait()
