@@ -6,7 +6,7 @@ import error
 import format
 import json { Json }
 import sql { Row }
-import server/db { Page, PageRequest, Tx }
+import server/db { Page, Tx }
 import server/http { Anyone }
 import server/owned
 import server/verbs { Verbs }
@@ -75,23 +75,23 @@ pub fn check_clear(edit tx: Tx, clip_id: Int) {
   )
 }
 
-fn page_of(edit tx: Tx, rows: sql.Rows<Overlap>, wanted: PageRequest) -> Page<Affected> {
-  page = tx.page<Overlap>(rows, "clip_id, start_ms, withdrawal_id", wanted)
+fn as_affected(page: Page<Overlap>) -> Page<Affected> {
   Page { items: page.items.map(overlap => overlap.affected()), next: page.next }
 }
 
 fn list_for_withdrawal(_: Moderator, edit tx: Tx, id: Int, paging: Paging) -> Page<Affected> {
   withdrawal = error.found(tx.find<Withdrawal>(access.withdrawals(), id))
 
-  // The id implies the rest, but with it Postgres can read a page in the order of run_by_origin.
+  // The id implies the rest, but with it Postgres can read each page straight from run_by_origin.
   rows = overlaps().where(
     "withdrawal_id = {id} and origin_clip_id = {withdrawal.clip_id} and track = {withdrawal.track}"
   )
-  page_of(edit tx, rows, paging.page())
+  as_affected(tx.page<Overlap>(rows, "clip_id, start_ms", paging.page()))
 }
 
 // This is public, so that a remixer can see what to cut around.
 fn list_for_clip(_: Anyone, edit tx: Tx, id: Int, paging: Paging) -> Page<Affected> {
   clip = clips.get(edit tx, id)
-  page_of(edit tx, overlaps().where("clip_id = {clip.id}"), paging.page())
+  rows = overlaps().where("clip_id = {clip.id}")
+  as_affected(tx.page<Overlap>(rows, "start_ms, withdrawal_id", paging.page()))
 }
