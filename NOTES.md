@@ -13,3 +13,14 @@
 4. Once my withdrawal is accepted, nobody can publish a clip that reuses any of it, not even one that was already on its way.
 5. Nobody but me can withdraw what I made.
 6. A clip is published whole or not at all, and its timeline never changes afterward.
+
+## Other rules
+- An excerpt comes from the same track of its source, and plays forward at its own speed.
+- Silence and a blank picture are registered as original material, and count as the creator's.
+- The service takes a creator's word that material is original. It never sees the video.
+- Material that plays twice is credited twice. Someone who only passed it on is in the trail, but not in the credits.
+- A withdrawal binds its own creator too: they can't reuse the passage either.
+- Withdrawals may overlap, and each lists its own spans. Two spans that touch are listed apart unless they also follow on in the original.
+- A refused clip is told of one withdrawn span. The affected spans of its sources show the rest.
+- The admin can do all that a moderator can. Neither can withdraw for a creator, though the admin issues every account's token, and so has to be trusted.
+- Clip ids rise, but may skip numbers.
