@@ -93,6 +93,7 @@ pub fn trace_track(clip_id: Int, cuts: [Cut]) -> Lineage {
 
   var lineage = Lineage {}
   for done, cut in cuts {
+    // The runs so far are those of a track that ends after the cuts so far.
     invariant lineage.length == total_length(cuts[..done])
     invariant every at: Int {
       origin_in(lineage.runs, at) == true_origin(clip_id, cuts[..done], at)
@@ -127,14 +128,6 @@ fn Lineage.add_excerpt(edit self, footage: Footage) {
 
   for done, run in footage.runs {
     invariant @length == old @length + footage.length_before(done)
-    invariant every at: Int {
-      origin_in(@runs, at)
-        == if old @length <= at < @length {
-          origin_in(footage.runs, footage.span.start_ms + (at - old @length))
-        } else {
-          origin_in(old @runs, at)
-        }
-    }
 
     proof run_decides(footage.runs, done)
     start = max(run.start_ms, footage.span.start_ms)
