@@ -1,5 +1,6 @@
-// The tables.
+// The tables, and the rules that the database checks before each commit.
 import server/db
+import server/db_rules
 import server/idempotency_sql
 
 pub type Migrations {}
@@ -77,5 +78,14 @@ pub Migrations is db.Schema {
       "index_run_by_origin",
       "create index run_by_origin on run (origin_clip_id, track, clip_id, start_ms)",
     ),
+    // What's published or withdrawn is final. Later clips were traced from it.
+    db_rules.on_update("clip_never_changes", "clip", "false").ignorable(),
+    db_rules.on_delete("clip_is_kept", "clip", "false").ignorable(),
+    db_rules.on_update("segment_never_changes", "segment", "false").ignorable(),
+    db_rules.on_delete("segment_is_kept", "segment", "false").ignorable(),
+    db_rules.on_update("run_never_changes", "run", "false").ignorable(),
+    db_rules.on_delete("run_is_kept", "run", "false").ignorable(),
+    db_rules.on_update("withdrawal_never_changes", "withdrawal", "false").ignorable(),
+    db_rules.on_delete("withdrawal_is_kept", "withdrawal", "false").ignorable(),
   ]
 }
