@@ -87,5 +87,42 @@ pub Migrations is db.Schema {
     db_rules.on_delete("run_is_kept", "run", "false").ignorable(),
     db_rules.on_update("withdrawal_never_changes", "withdrawal", "false").ignorable(),
     db_rules.on_delete("withdrawal_is_kept", "withdrawal", "false").ignorable(),
+    // A track whose pieces leave no gap, and add up to the clip's length, has no overlap either.
+    // So nothing can be added to a published clip.
+    db_rules.always(
+      "segments_cover_clip",
+      "clip",
+      """
+        2 = (
+          select count(*) from (
+            select track from segment where segment.clip_id = clip.id group by track
+            having sum(end_ms - start_ms) = clip.duration_ms
+              and range_agg(int8range(start_ms, end_ms)) @> int8range(0, clip.duration_ms)) covered)
+        """,
+    ).ignorable(),
+    db_rules.always(
+      "runs_cover_clip",
+      "clip",
+      """
+        2 = (
+          select count(*) from (
+            select track from run where run.clip_id = clip.id group by track
+            having sum(end_ms - start_ms) = clip.duration_ms
+              and range_agg(int8range(start_ms, end_ms)) @> int8range(0, clip.duration_ms)) covered)
+        """,
+    ).ignorable(),
+    // Material comes from an older clip, or else it's first made right where it plays.
+    db.step(
+      "add_origin_is_older_or_here",
+      """
+        alter table run add constraint origin_is_older_or_here check (
+          origin_clip_id < clip_id or (origin_clip_id = clip_id and origin_start_ms = start_ms))
+          not valid
+        """,
+    ).ignorable(),
+    db.step(
+      "validate_origin_is_older_or_here",
+      "alter table run validate constraint origin_is_older_or_here",
+    ).ignorable(),
   ]
 }

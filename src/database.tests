@@ -3,6 +3,7 @@ import fake_net
 import sql
 import server/db { Db, Schema }
 import server/test_db
+import ./spans { Track }
 
 with fake_net.Network = test_db.network(),
   Net = fake_net.FakeNet {},
@@ -15,7 +16,7 @@ fn commit(statements: [sql.Statement]) -> Text {
       db.transaction_no_retry(tx => {
         for statement in statements { tx.execute(statement) }
       }) catch e {
-        return "{e}"
+        return "{e.detail()}"
       }
 
       "saved"
@@ -53,4 +54,71 @@ test "nothing that's saved can be removed" {
     "delete from segment",
     "delete from clip",
   ]).contains("clip_is_kept")
+}
+
+// ## Covering a clip
+
+type Pieces = List<(Int, Int)>
+
+// Adds clip 2, of 10 ms. One track has these segments and runs, and the other is in one piece.
+fn add_clip(track: Track, segments: Pieces, runs: Pieces) -> Text {
+  other = if track == :sound { Track.picture } else { :sound }
+  var statements: List<sql.Statement> = [
+    "insert into clip (id, creator_id, title, duration_ms) values (2, 1, 'Remix', 10)",
+    "insert into segment values (2, {other}, 0, 10)",
+    "insert into run values (2, {other}, 0, 10, 2, 0)",
+  ]
+
+  for (start, end) in segments {
+    statements.push("insert into segment values (2, {track}, {start}, {end})")
+  }
+
+  for (start, end) in runs {
+    statements.push("insert into run values (2, {track}, {start}, {end}, 2, {start})")
+  }
+
+  commit(statements)
+}
+
+const bad_covers: List<Pieces> = [
+  [],
+  [(1, 10)],
+  [(0, 9)],
+  [(0, 11)],
+  [(0, 4), (5, 10)],
+  [(0, 6), (5, 10)],
+  [(0, 10), (10, 11)],
+  // These add up to the right length.
+  [(1, 11)],
+  [(0, 5), (4, 9)],
+  [(0, 3), (2, 5), (6, 10)],
+]
+
+test "a clip's segments, and its runs, have to cover each track exactly once" {
+  track = each(Track.all)
+  for pieces in bad_covers {
+    expect add_clip(track, pieces, [(0, 10)]).contains("segments_cover_clip")
+    expect add_clip(track, [(0, 10)], pieces).contains("runs_cover_clip")
+  }
+
+  expect add_clip(track, [(9, 10), (0, 1), (1, 9)], [(0, 5), (5, 10)]) == "saved"
+}
+
+test "nothing can be added to a clip once it's published" {
+  add_song()
+  (start, end) = each((50, 60), (100, 101))
+  expect commit(["insert into segment values (1, 'sound', {start}, {end})"])
+    .contains("segments_cover_clip")
+  expect commit(["insert into run values (1, 'sound', {start}, {end}, 1, {start})"])
+    .contains("runs_cover_clip")
+}
+
+test "a clip can't excerpt itself, or have its origin in a newer clip or elsewhere in itself" {
+  add_song()
+  expect add_clip(:sound, [(0, 10)], [(0, 10)]) == "saved"
+  expect commit(["insert into segment values (1, 'sound', 5, 6, 1, 0)"]).contains("source_is_older")
+
+  (origin_clip_id, origin_start_ms) = each((2, 5), (1, 0))
+  expect commit(["insert into run values (1, 'sound', 5, 6, {origin_clip_id}, {origin_start_ms})"])
+    .contains("origin_is_older_or_here")
 }
