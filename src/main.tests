@@ -503,6 +503,82 @@ test "a withdrawal waits for a clip that has been cleared, but is slow to commit
   })
 }
 
+// ## Retries
+
+fn with_key(client: TestClient) -> TestClient { client.with_header("idempotency-key", "k") }
+
+// Like the next test, this runs many times, with a different crash or lost reply each time.
+test "a retry publishes a remix once, and traces all of it" {
+  set_time_limit(5m)
+  with_server(() => {
+    ann = add_account("ann")
+    song = publish(ann, [original(1000)])
+    (sound, picture) = ([excerpt(song, 500, 520), original(10)], [excerpt(song, 0, 30)])
+    first = simulate(() => post_clip(with_key(ann), sound, picture))
+    again = post_clip(with_key(ann), sound, picture)
+    if first.end is :status(201) { expect again.body == first.body }
+
+    id = again.int_at("id")
+    shown = anonymous().get("/clips/{id}")
+    expect shown.json_at("sound") == json.encode(sound)
+    expect shown.json_at("picture") == json.encode(picture)
+    expect origins_of(id, :sound) == ["0-20 {song}@500", "20-30 {id}@20"]
+    expect origins_of(id, :picture) == ["0-30 {song}@0"]
+    expect count_clips() == 2
+  })
+}
+
+test "a retry withdraws a passage once, and gets its whole receipt" {
+  set_time_limit(5m)
+  with_server(() => {
+    ann = add_account("ann")
+    song = publish(ann, [original(1000)])
+    duet = publish(ann, [original(100), excerpt(song, 600, 1000)])
+    first = simulate(() => withdraw(with_key(ann), duet, :sound, 90, 150))
+    again = withdraw(with_key(ann), duet, :sound, 90, 150)
+    if first.end is :status(201) { expect again.body == first.body }
+
+    expect again.status() == 201
+    expect again.json_at("borrowed")
+      == `[{"start_ms":100,"end_ms":150,"origin_clip_id":1,"origin_start_ms":600}]`
+    expect admin().get("/withdrawals").int_at("items.size") == 1
+    expect affected_at(admin(), "/withdrawals/{again.int_at("id")}") == ["{duet} sound 90-100 @90"]
+  })
+}
+
+test "retries that overtake the first request all get its reply" {
+  with_server(() => {
+    (ann, bo) = (with_key(add_account("ann")), add_account("bo"))
+    song = publish(bo, [original(1000)])
+    set_peer("sql", :slow(10ms))
+    remix = [excerpt(song, 0, 100)]
+    clips = tasks.map_index(3, _ => post_clip(ann, remix, remix))
+    receipts = tasks.map_index(3, _ => withdraw(with_key(bo), song, :sound, 0, 10))
+    for replies in [clips, receipts] {
+      expect replies.all(reply => reply.status() == 201 and reply.body == replies[0].body)
+    }
+
+    expect count_clips() == 2 and admin().get("/withdrawals").int_at("items.size") == 1
+  })
+}
+
+test "a retry after a withdrawal is told of the clip that was saved, and publishes no other" {
+  with_server(() => {
+    (ann, bo, cy) = (add_account("ann"), add_account("bo"), add_account("cy"))
+    song = publish(ann, [original(1000)])
+    remix = [excerpt(song, 0, 100)]
+    id = publish(with_key(bo), remix)
+    expect withdraw(with_key(ann), song, :sound, 0, 10).status() == 201
+    expect publish(with_key(bo), remix) == id
+
+    // A key is good for one request, from one account.
+    expect refusal(post_clip(with_key(cy), remix, remix)) == "409 withdrawn"
+    expect refusal(withdraw(with_key(cy), song, :sound, 0, 10)) == "403 not_your_clip"
+    expect refusal(withdraw(with_key(ann), song, :sound, 0, 11)) == "409 key_reused"
+    expect count_clips() == 2 and admin().get("/withdrawals").int_at("items.size") == 1
+  })
+}
+
 // ## Every route
 
 fn set_up_creator(name: Str) -> Customer {

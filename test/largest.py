@@ -62,6 +62,18 @@ def mostly_borrowed(server):
         assert len(server.withdraw(cy, loop, "sound", 0, 10_001)["borrowed"]) == 10_000
 
 
+def longest_receipt(server):
+    """A reply of over 1 MiB isn't kept for a retry. Here each time in it has seven digits."""
+    ed = server.add_creator("ed")
+    song = server.publish(ed, [original(HOUR)])
+    bar = server.publish(ed, [excerpt(song, HOUR - 1, HOUR)] * 1000)
+    loop = server.publish(ed, [original(HOUR - 10_000)] + [excerpt(bar, 0, 1000)] * 10)
+    with timed("retry the withdrawal that has the longest receipt"):
+        receipt = server.withdraw(ed, loop, "picture", 0, HOUR, key="k")
+        assert len(receipt["borrowed"]) == 10_000
+        assert server.withdraw(ed, loop, "picture", 0, HOUR, key="k") == receipt
+
+
 def deepest(server):
     di = server.add_creator("di")
     first = last = server.publish(di, [original(2000)])
@@ -86,4 +98,5 @@ def deepest(server):
 with running() as server:
     most_fragmented(server)
     mostly_borrowed(server)
+    longest_receipt(server)
     deepest(server)

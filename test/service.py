@@ -21,10 +21,12 @@ class Server:
     def __init__(self, port):
         self.port = port
 
-    def call(self, method, path, body=None, token=None):
+    def call(self, method, path, body=None, token=None, key=None):
         headers = {"content-type": "application/json"}
         if token:
             headers["authorization"] = f"Bearer {token}"
+        if key:
+            headers["idempotency-key"] = key
         with contextlib.closing(http.client.HTTPConnection("127.0.0.1", self.port, 60)) as link:
             link.request(method, path, None if body is None else json.dumps(body), headers)
             reply = link.getresponse()
@@ -35,8 +37,8 @@ class Server:
         assert status == 200, (path, status, reply)
         return reply
 
-    def post(self, path, body, token):
-        status, reply = self.call("POST", path, body, token)
+    def post(self, path, body, token, key=None):
+        status, reply = self.call("POST", path, body, token, key)
         assert status == 201, (path, status, reply)
         return reply
 
@@ -61,9 +63,9 @@ class Server:
         assert status == 201, (status, reply)
         return reply["id"]
 
-    def withdraw(self, token, clip_id, track, start_ms, end_ms):
+    def withdraw(self, token, clip_id, track, start_ms, end_ms, key=None):
         passage = {"track": track, "start_ms": start_ms, "end_ms": end_ms}
-        return self.post(f"/clips/{clip_id}/withdrawals", passage, token)
+        return self.post(f"/clips/{clip_id}/withdrawals", passage, token, key)
 
 
 @contextlib.contextmanager
