@@ -19,8 +19,10 @@
 - Silence and a blank picture are registered as original material, and count as the creator's.
 - The service takes a creator's word that material is original. It never sees the video.
 - Material that plays twice is credited twice. Someone who only passed it on is in the trail, but not in the credits.
+- Credits with equal screen time are ranked by their sound, and then by the older account.
 - A withdrawal binds its own creator too: they can't reuse the passage either.
 - Withdrawals may overlap, and each lists its own spans. Two spans that touch are listed apart unless they also follow on in the original.
+- A withdrawal's spans are listed by clip, oldest first, and then by time. A clip's own list has no set order.
 - A refused clip is told of one withdrawn span. The affected spans of its sources show the rest.
 - The admin can do all that a moderator can. Neither can withdraw for a creator, though the admin issues every account's token, and so has to be trusted.
 - Clip ids rise, but may skip numbers.

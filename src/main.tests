@@ -279,6 +279,19 @@ test "time goes to whoever first made it, each time it plays, and none to a go-b
   })
 }
 
+test "equal screen time is ranked by sound and then by the older account, and namesakes stay apart" {
+  with_server(() => {
+    creators = ["cy", "ann", "cy", "bo", "di"].map(name => add_account(name))
+    for creator in reverse creators { _ = publish(creator, [original(1000)]) }
+
+    // Clip 5 is the oldest account's, and clip 1 is the newest's.
+    picture = [1, 2, 3, 4, 5].map(id => excerpt(id, 0, 100))
+    mashup = post_clip(creators[0], [excerpt(2, 0, 200), excerpt(1, 0, 300)], picture)
+    expect credits_of(mashup.int_at("id"))
+      == [("di", 100, 300), ("bo", 100, 200), ("cy", 100, 0), ("ann", 100, 0), ("cy", 100, 0)]
+  })
+}
+
 // ## Withdrawals
 
 fn withdraw(creator: TestClient, clip_id: Int, track: Track, start_ms: Int, end_ms: Int) -> Reply {
@@ -354,6 +367,7 @@ data AffectedSpan is json.Json {
   track: Track,
   start_ms: Int,
   end_ms: Int,
+  origin_clip_id: Int,
   origin_start_ms: Int,
 }
 
@@ -411,6 +425,30 @@ test "anyone can see which spans of a clip are withdrawn, by each withdrawal" {
     expect affected_at(anonymous(), "/clips/{chorus}")
       == ["2 sound 0-50 @100", "2 sound 40-60 @140", "2 picture 99-100 @199"]
     expect anonymous().get("/clips/99/affected").status() == 404
+  })
+}
+
+test "spans that touch are one span only if they follow on in the original" {
+  with_server(() => {
+    ann = add_account("ann")
+    song = publish(ann, [original(500), original(500)])
+    repost = publish(ann, [excerpt(song, 0, 1000)])
+
+    // The first two follow on, by different paths. Then it skips a millisecond, and then loops.
+    remix = publish(ann, [
+      excerpt(song, 490, 510),
+      excerpt(repost, 510, 520),
+      excerpt(song, 521, 531),
+      excerpt(song, 521, 531),
+    ])
+    id = withdraw(ann, song, :sound, 495, 600).int_at("id")
+    expect affected_at(admin(), "/withdrawals/{id}") == [
+      "{song} sound 495-600 @495",
+      "{repost} sound 495-600 @495",
+      "{remix} sound 5-30 @495",
+      "{remix} sound 30-40 @521",
+      "{remix} sound 40-50 @521",
+    ]
   })
 }
 
@@ -613,10 +651,13 @@ test "no sequence of requests makes the server panic or answer 500" (seed: reque
 type Frame = List<(Int, Int)>
 
 data ModelClip { creator: Int, sound: List<Frame>, picture: List<Frame> }
-data ModelWithdrawal { id: Int, track: Track, originals: Set<(Int, Int)> }
+
+// `passage` is the clip, start and end that were asked for.
+data ModelWithdrawal { id: Int, track: Track, passage: (Int, Int, Int), originals: Set<(Int, Int)> }
 data Model { clips: Map<Int, ModelClip> = Map(), withdrawals: List<ModelWithdrawal> = [] }
 
-const model_creators: List<Text> = ["ann", "bo", "cy"]
+// Oldest account first, which isn't the order of their names.
+const model_creators: List<Text> = ["bo", "cy", "ann"]
 
 fn ModelClip.frames(self, track: Track) -> [Frame] {
   if track == :sound { @sound } else { @picture }
@@ -624,8 +665,39 @@ fn ModelClip.frames(self, track: Track) -> [Frame] {
 
 fn original_of(frame: Frame) -> (Int, Int) { frame[frame.size - 1] }
 
-fn ModelWithdrawal.covers(self, track: Track, frame: Frame) -> Bool {
-  track == @track and @originals.has(original_of(frame))
+// Gathers the wanted milliseconds of a track into stretches. One carries on for as long as each
+// millisecond comes just after the last, both in the track and in the original.
+fn stretches(frames: [Frame], is_wanted: fn(Int, Frame) -> Bool) -> List<Run> {
+  var found = List<Run>()
+  for at, frame in frames {
+    if not is_wanted(at, frame) { continue }
+
+    (origin_clip_id, origin_ms) = original_of(frame)
+    if found.last() is some(last)
+        and last.end_ms == at
+        and original_of(frames[at - 1]) == (origin_clip_id, origin_ms - 1) {
+      found[found.size - 1].end_ms = at + 1
+    } else {
+      found.push(Run { start_ms: at, end_ms: at + 1, origin_clip_id, origin_start_ms: origin_ms })
+    }
+  }
+
+  found
+}
+
+fn ModelWithdrawal.spans_in(self, clip_id: Int, clip: ModelClip) -> List<AffectedSpan> {
+  stretches(clip.frames(@track), (_, frame) => @originals.has(original_of(frame))).map(run => {
+    Run { start_ms, end_ms, origin_clip_id, origin_start_ms } = run
+    AffectedSpan {
+      withdrawal_id: @id,
+      clip_id,
+      track: @track,
+      start_ms,
+      end_ms,
+      origin_clip_id,
+      origin_start_ms,
+    }
+  })
 }
 
 // Returns random segments, and their frames. Those don't have the new clip in them yet.
@@ -642,6 +714,16 @@ fn Model.draw_track(
       segments.push(original(wanted))
       frames.grow_by(wanted, [])
       continue
+    }
+
+    // A cut that removes nothing would be too rare by chance.
+    if segments.last() is some(:excerpt(last)) and rng.below(2) == 0 {
+      rest = @clips[last.clip_id].frames(track)[last.end_ms..].first_items(wanted)
+      if not rest.is_empty() {
+        frames.extend(rest)
+        segments.push(excerpt(last.clip_id, last.end_ms, last.end_ms + rest.size))
+        continue
+      }
     }
 
     // Newer clips are likelier, so that the chains get long.
@@ -664,57 +746,58 @@ fn Model.try_publishing(edit self, edit rng: random.Rng, clients: [TestClient]) 
   (creator, length) = (rng.below(clients.size), 1 + rng.below(10))
   (sound, sound_frames) = @draw_track(edit rng, :sound, length)
   (picture, picture_frames) = @draw_track(edit rng, :picture, length)
-  drawn = ModelClip { creator, sound: sound_frames, picture: picture_frames }
   reply = post_clip(clients[creator], sound, picture)
 
-  is_barred = @withdrawals.any(withdrawal => {
-    drawn.frames(withdrawal.track)
-      .any(frame => not frame.is_empty() and withdrawal.covers(withdrawal.track, frame))
-  })
+  // A clip that's refused gets no id, and no other has 0.
+  id = if reply.status() == 201 { reply.int_at("id") } else { 0 }
+  clip = ModelClip {
+    creator,
+    sound: placed_in(id, sound_frames),
+    picture: placed_in(id, picture_frames),
+  }
 
-  if is_barred {
-    expect refusal(reply) == "409 withdrawn"
+  barred = @withdrawals.flat_map(withdrawal => withdrawal.spans_in(id, clip))
+  if barred.is_empty() {
+    expect reply.status() == 201
+    @clips[id] = clip
     return
   }
 
-  id = reply.int_at("id")
-  @clips[id] = ModelClip {
-    creator,
-    sound: placed_in(id, drawn.sound),
-    picture: placed_in(id, drawn.picture),
-  }
+  expect refusal(reply) == "409 withdrawn"
+  expect barred.any(span => {
+    place = "{span.track} from {span.start_ms} to {span.end_ms} ms"
+    reply.text_at("error") == "The {place} was withdrawn from clip {span.origin_clip_id}."
+  })
 }
 
 fn Model.try_withdrawing(edit self, edit rng: random.Rng, clients: [TestClient]) {
   clip_id = @clips.keys()[rng.below(@clips.size)]
-  track = Track.all[rng.below(2)]
+  (creator, track) = (@clips[clip_id].creator, Track.all[rng.below(2)])
   frames = @clips[clip_id].frames(track)
   start = rng.below(frames.size)
   end = start + 1 + rng.below(frames.size - start)
-  originals = Set.of(frames[start..end].filter(frame => frame.size == 1).map(frame => frame[0]))
-  if @withdrawals.any(earlier => earlier.track == track and earlier.originals == originals) {
-    return  // It may be the same passage, which another test covers.
-  }
 
-  reply = withdraw(clients[@clips[clip_id].creator], clip_id, track, start, end)
+  // Someone else tries first. They may have made some of what the clip borrowed.
+  other = clients[(creator + 1 + rng.below(clients.size - 1)) % clients.size]
+  expect refusal(withdraw(other, clip_id, track, start, end)) == "403 not_your_clip"
+
+  reply = withdraw(clients[creator], clip_id, track, start, end)
+  passage = (clip_id, start, end)
+  originals = Set.of(frames[start..end].filter(frame => frame.size == 1).map(frame => frame[0]))
   if originals.is_empty() {
     expect refusal(reply) == "422 not_original"
+  } else if @withdrawals.any(earlier => earlier.track == track and earlier.passage == passage) {
+    expect refusal(reply) == "409 already_withdrawn"
   } else {
-    @withdrawals.push(ModelWithdrawal { id: reply.int_at("id"), track, originals })
+    expect json.decode<List<Run>>(reply.json_at("borrowed"))
+      == stretches(frames, (at, frame) => start <= at < end and frame.size > 1)
+    @withdrawals.push(ModelWithdrawal { id: reply.int_at("id"), track, passage, originals })
   }
 }
 
 fn Model.expect_origins(self, id: Int, track: Track) {
-  frames = @clips[id].frames(track)
-  var listed = List<(Int, Int)>()
-  for run in all_items<Run>(anonymous(), "/clips/{id}/origins?track={track}") {
-    expect run.start_ms == listed.size
-    for offset in 0..run.end_ms - run.start_ms {
-      listed.push((run.origin_clip_id, run.origin_start_ms + offset))
-    }
-  }
-
-  expect listed == frames.map(frame => original_of(frame))
+  expect all_items<Run>(anonymous(), "/clips/{id}/origins?track={track}")
+    == stretches(@clips[id].frames(track), (_, _) => true)
 }
 
 fn Model.expect_trail(self, id: Int, track: Track, at_ms: Int) {
@@ -735,39 +818,26 @@ fn Model.expect_credits(self, id: Int) {
     (model_creators[creator], @time_by(creator, clip.picture), @time_by(creator, clip.sound))
   })
 
-  expect credits_of(id).sorted() == totals.filter(total => total.1 + total.2 > 0)
+  // The sort is stable, so a tie leaves the older account first.
+  expect credits_of(id)
+    == totals.filter(total => total.1 + total.2 > 0).sorted_by(total => (-total.1, -total.2))
 }
 
-// A withdrawal, a clip, a track, a millisecond of it, and that millisecond's time in the original.
-type Mark = (Int, Int, Int, Int, Int)
+fn spans_at(path: Str) -> List<AffectedSpan> {
+  all_items<AffectedSpan>(admin(), "{path}/affected?limit=5")
+}
 
-fn Model.marks(self) -> List<Mark> {
-  var marks = List<Mark>()
+fn Model.expect_affected(self) {
   for withdrawal in @withdrawals {
-    for id, clip in @clips {
-      for track in Track.all {
-        for at, frame in clip.frames(track) {
-          if withdrawal.covers(track, frame) {
-            marks.push((withdrawal.id, id, Int(track), at, original_of(frame).1))
-          }
-        }
-      }
-    }
+    expect spans_at("/withdrawals/{withdrawal.id}")
+      == @clips.keys().flat_map(id => withdrawal.spans_in(id, @clips[id]))
   }
 
-  marks.sorted()
-}
-
-fn marks_at(paths: [Text]) -> List<Mark> {
-  var marks = List<Mark>()
-  for span in paths.flat_map(path => all_items<AffectedSpan>(admin(), "{path}/affected?limit=5")) {
-    for at in span.start_ms..span.end_ms {
-      origin_at = span.origin_start_ms + at - span.start_ms
-      marks.push((span.withdrawal_id, span.clip_id, Int(span.track), at, origin_at))
-    }
+  // A clip's list promises no order.
+  for id, clip in @clips {
+    expect spans_at("/clips/{id}").sorted_by(span => (span.withdrawal_id, span.start_ms))
+      == @withdrawals.flat_map(withdrawal => withdrawal.spans_in(id, clip))
   }
-
-  marks.sorted()
 }
 
 test "the server agrees with a model that keeps every millisecond" (seed: u64) {
@@ -792,8 +862,6 @@ test "the server agrees with a model that keeps every millisecond" (seed: u64) {
       }
     }
 
-    expect marks_at(model.withdrawals.map(withdrawal => "/withdrawals/{withdrawal.id}"))
-      == model.marks()
-    expect marks_at(model.clips.keys().map(id => "/clips/{id}")) == model.marks()
+    model.expect_affected()
   })
 }
