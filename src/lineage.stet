@@ -84,6 +84,10 @@ pub type Lineage { pub readonly runs: List<Run> = [], pub readonly length: Ms = 
     @runs[0].start_ms == 0 and @runs[@runs.size - 1].end_ms == @length
   }
   claim every i in 1..@runs.size { @runs[i - 1].end_ms == @runs[i].start_ms }
+  // A run ends only where the origin jumps, so what follows on is never listed in two pieces.
+  claim every i in 1..@runs.size {
+    @runs[i - 1].origin_of(@runs[i].start_ms) != @runs[i].origin_of(@runs[i].start_ms)
+  }
 
 // Returns the runs of a track of the clip `clip_id` that plays these cuts one after another.
 pub fn trace_track(clip_id: Int, cuts: [Cut]) -> Lineage {

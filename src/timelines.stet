@@ -27,6 +27,14 @@ fn Segment.length(self) -> Length {
 
 pub fn total_length(timeline: Timeline) -> Int { timeline.sum(segment => segment.length()) }
 
+// When the segment at this index starts to play.
+pub spec fn start_of(timeline: [Segment], index: Int) -> Int {
+  timeline.first_items(index).sum(segment => match segment {
+    :original(original) => original.duration_ms
+    :excerpt(excerpt) => excerpt.end_ms - excerpt.start_ms
+  })
+}
+
 pub fn excerpts(timeline: Timeline) -> List<Excerpt> {
   timeline.filter_map(segment => if segment is :excerpt(excerpt) { excerpt } else { none })
 }
@@ -41,9 +49,32 @@ data SegmentRow is Row {
   source_start_ms: Ms?,
 }
 
+spec fn SegmentRow.records(self, segment: Segment) -> Bool {
+  length = @end_ms - @start_ms
+  match segment {
+    :original(original) => @source_clip_id is none and length == original.duration_ms
+    :excerpt(excerpt) => @source_clip_id == some(excerpt.clip_id)
+      and @source_start_ms == some(excerpt.start_ms)
+      and length == excerpt.end_ms - excerpt.start_ms
+  }
+}
+
 pub fn save(edit tx: Tx, clip_id: Int, track: Track, timeline: Timeline) {
+  // Each segment is saved in its place on this track, as it was registered.
+  claim before Tx.insert_all<access.Segments, sql.Everyone, SegmentRow>(_, _, saved, _) {
+    saved.size == timeline.size and every i, row in saved {
+      row.clip_id == clip_id
+        and row.track == track
+        and row.start_ms == start_of(timeline, i)
+        and row.end_ms == start_of(timeline, i + 1)
+        and row.records(timeline[i])
+    }
+  }
+
   var rows = List<SegmentRow>(), start_ms = 0
-  for segment in timeline {
+  for done, segment in timeline {
+    invariant start_ms == start_of(timeline, done) and rows.size == done
+
     end_ms = start_ms + segment.length()
     source: Excerpt? = if segment is :excerpt(excerpt) { excerpt } else { none }
     rows.push(SegmentRow {
@@ -70,6 +101,10 @@ pub fn load(edit tx: Tx, clip_id: Int, track: Track) -> List<Segment> {
 }
 
 fn SegmentRow.segment(self) -> Segment {
+  claim every saved: Segment {
+    if @records(saved) { result == saved }
+  }
+
   length = @end_ms - @start_ms
   clip_id = @source_clip_id else return :original(Original { duration_ms: length })
   start_ms = @source_start_ms else panic("the table gives each source a start")
