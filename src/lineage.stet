@@ -35,7 +35,7 @@ pub spec fn Run.origin_of(self, at: Int) -> Origin {
   Origin { clip_id: @origin_clip_id, at: @origin_start_ms + (at - @start_ms) }
 }
 
-spec fn origin_in(runs: [Run], at: Int) -> Origin? {
+pub spec fn origin_in(runs: [Run], at: Int) -> Origin? {
   last = runs.last() else return none
   if last.has(at) { last.origin_of(at) } else { origin_in(runs[..runs.size - 1], at) }
 }
@@ -52,7 +52,7 @@ proof fn run_decides(runs: [Run], index: Int) {
   if index < runs.size - 1 { run_decides(runs[..runs.size - 1], index) }
 }
 
-spec fn length_of(cut: Cut) -> Int {
+pub spec fn length_of(cut: Cut) -> Int {
   match cut {
     :original(length) => length
     :excerpt(footage) => footage.span.end_ms - footage.span.start_ms
@@ -62,7 +62,7 @@ spec fn length_of(cut: Cut) -> Int {
 pub spec fn total_length(cuts: [Cut]) -> Int { cuts.sum(cut => length_of(cut)) }
 
 // Original material is its own origin, and an excerpt has the origin of the moment that it shows.
-spec fn true_origin(clip_id: Int, cuts: [Cut], at: Int) -> Origin? {
+pub spec fn true_origin(clip_id: Int, cuts: [Cut], at: Int) -> Origin? {
   last = cuts.last() else return none
   earlier = cuts[..cuts.size - 1]
   offset = at - total_length(earlier)

@@ -7,9 +7,9 @@ import server/owned
 import server/verbs { Verbs }
 import ./access
 import ./clips
-import ./lineage { Cut, Footage, Run }
+import ./lineage { Cut, Footage, Lineage, Origin, Run, origin_in }
 import ./spans { Span, Track }
-import ./timelines { Excerpt, Timeline }
+import ./timelines { Segment, Timeline, start_of }
 
 pub fn add_routes(edit router: http.Router<Text>) {
   router.query("GET /clips/:id/origins", list_origins)
@@ -44,36 +44,90 @@ data RunRow is Row { clip_id: Int, track: Track, run: Run }
 
 // Traces a new clip's track, whose excerpts have to lie within their sources, and saves its runs.
 pub fn save(edit tx: Tx, clip_id: Int, track: Track, timeline: Timeline) {
-  var footage = load_footage(edit tx, track, timelines.excerpts(timeline))
-  var cuts = List<Cut>()
-  for segment in timeline {
-    cuts.push(match segment {
-      :original(original) => :original(original.duration_ms)
-      :excerpt(_) => :excerpt(footage.pop_front() else panic("each excerpt has its footage"))
-    })
+  // What's saved is this timeline's trace, whole, under this clip and track.
+  claim before Tx.insert_all<access.Runs, sql.Everyone, RunRow>(_, _, saved, _) {
+    last load_sources(_, track, timeline) returned sources
+      and last trace_timeline(clip_id, timeline, sources) returned traced
+      and saved.size == traced.runs.size
+      and every i, row in saved {
+        row.clip_id == clip_id and row.track == track and row.run == traced.runs[i]
+      }
   }
 
-  runs = lineage.trace_track(clip_id, cuts).runs
+  runs = trace_timeline(clip_id, timeline, load_sources(edit tx, track, timeline)).runs
   _ = tx.insert_all(access.runs_to_add(), runs.map(run => RunRow { clip_id, track, run }))
 }
 
-// `position` is the excerpt's, counting from 1.
-data BorrowedRun is Row { position: Int, run: Run }
+// Original material is its own origin, and an excerpt has the origin of the moment that it shows.
+spec fn due_origin(clip_id: Int, timeline: [Segment], sources: [List<Run>], at: Int) -> Origin? {
+  last = timeline.last() else return none
+  index = timeline.size - 1
+  if not (start_of(timeline, index) <= at < start_of(timeline, index + 1)) {
+    return due_origin(clip_id, timeline[..index], sources, at)
+  }
 
-fn load_footage(edit tx: Tx, track: Track, excerpts: [Excerpt]) -> Deque<Footage> {
-  (ids, starts, ends) = (
-    excerpts.map(excerpt => excerpt.clip_id),
-    excerpts.map(excerpt => Int(excerpt.start_ms)),
-    excerpts.map(excerpt => Int(excerpt.end_ms)),
-  )
+  match last {
+    :original(_) => Origin { clip_id, at }
+    :excerpt(excerpt) =>
+      origin_in(try sources.get(index), excerpt.start_ms + at - start_of(timeline, index))
+  }
+}
+
+// `sources` has an entry for each segment, which for an excerpt is the runs that it overlaps.
+fn trace_timeline(clip_id: Int, timeline: Timeline, sources: [List<Run>]) -> Lineage {
+  require sources.size == timeline.size
+  claim result.length == start_of(timeline, timeline.size)
+  claim every at: Int {
+    origin_in(result.runs, at) == due_origin(clip_id, timeline, sources, at)
+  }
+
+  var cuts = List<Cut>()
+  for index, segment in timeline {
+    invariant cuts.size == index and lineage.total_length(cuts) == start_of(timeline, index)
+    invariant every at: Int {
+      lineage.true_origin(clip_id, cuts, at) == due_origin(clip_id, timeline[..index], sources, at)
+    }
+
+    cuts.push(match segment {
+      :original(original) => :original(original.duration_ms)
+      :excerpt(excerpt) => :excerpt(Footage { span: excerpt.span(), runs: sources[index] })
+    })
+  }
+
+  lineage.trace_track(clip_id, cuts)
+}
+
+// `index` is the excerpt's, in the timeline.
+data BorrowedRun is Row { index: Int, run: Run }
+
+spec fn runs_for(rows: [BorrowedRun], index: Int) -> [Run] {
+  rows.filter(row => row.index == index).map(row => row.run)
+}
+
+// Returns, for each segment, the runs of its source that it overlaps. Original material has none.
+fn load_sources(edit tx: Tx, track: Track, timeline: Timeline) -> List<List<Run>> {
+  // No excerpt is given the runs that were found for another.
+  claim if succeeds {
+    last Tx.all<BorrowedRun>(_, _) returned found
+      and every i, runs in result { runs == runs_for(found, i) }
+  }
+
+  var indexes = List<Int>(), ids = List<Int>(), starts = List<Int>(), ends = List<Int>()
+  for index, segment in timeline {
+    :excerpt(excerpt) = segment else continue
+    indexes.push(index)
+    ids.push(excerpt.clip_id)
+    starts.push(excerpt.start_ms)
+    ends.push(excerpt.end_ms)
+  }
 
   // Each excerpt is one range of the primary key, from the run that it starts in. The limit is
   // inside the sort, so that Postgres stops reading as soon as there are too many.
   borrowed = tx.all<BorrowedRun>("""
     select * from (
-      select excerpt.position, overlapping.*
-      from unnest({ids}::bigint[], {starts}::bigint[], {ends}::bigint[])
-        with ordinality as excerpt (clip_id, start_ms, end_ms, position)
+      select excerpt.index, overlapping.*
+      from unnest({indexes}::bigint[], {ids}::bigint[], {starts}::bigint[], {ends}::bigint[])
+        as excerpt (index, clip_id, start_ms, end_ms)
       cross join lateral (
         select run.* from {access.runs()}
         where run.clip_id = excerpt.clip_id and run.track = {track}
@@ -84,7 +138,7 @@ fn load_footage(edit tx: Tx, track: Track, excerpts: [Excerpt]) -> Deque<Footage
               and run.start_ms <= excerpt.start_ms)
         order by run.start_ms) overlapping
       limit {max_borrowed_runs + 1}) borrowed
-    order by position, start_ms
+    order by index, start_ms
     """)
   if borrowed.size > max_borrowed_runs {
     fail error.new(
@@ -94,13 +148,12 @@ fn load_footage(edit tx: Tx, track: Track, excerpts: [Excerpt]) -> Deque<Footage
     )
   }
 
-  var runs_by_excerpt = List.filled(excerpts.size, List<Run>())
-  for row in borrowed { runs_by_excerpt[row.position - 1].push(row.run) }
+  var sources = List.filled(timeline.size, List<Run>())
+  for done, row in borrowed {
+    invariant every i, runs in sources { runs == runs_for(borrowed[..done], i) }
 
-  var footage = Deque<Footage>()
-  for index, runs in take runs_by_excerpt {
-    footage.push_back(Footage { span: excerpts[index].span(), runs })
+    sources[row.index].push(row.run)
   }
 
-  footage
+  sources
 }

@@ -30,6 +30,14 @@ fn NewClip.timeline(self, track: Track) -> read Timeline {
 }
 
 fn publish(creator: Creator, edit tx: Tx, new: NewClip) -> Created<Published> {
+  // Both tracks are saved and traced as they were sent, under the id in the reply.
+  claim if succeeds {
+    timelines.save(_, result.value.id, :sound, new.sound) returned _
+      and timelines.save(_, result.value.id, :picture, new.picture) returned _
+      and origins.save(_, result.value.id, :sound, new.sound) returned _
+      and origins.save(_, result.value.id, :picture, new.picture) returned _
+  }
+
   duration_ms = duration_of(new)
 
   // This comes before the clip has a row, so that it can't excerpt itself by guessing its id.
