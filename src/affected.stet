@@ -61,6 +61,10 @@ fn Overlap.affected(self) -> Affected {
 // Fails if the clip, which this transaction has just added, holds any withdrawn material. It asks
 // what moderators ask, so the two can't disagree.
 pub fn check_clear(edit tx: Tx, clip_id: Int) {
+  // It looks only once it has the lock, and passes only if it finds nothing.
+  claim before Tx.one<Overlap>(_, _) { withdrawals.hold_off_withdrawals returned _ }
+  claim if succeeds { last Tx.one<Overlap>(_, _) returned none }
+
   withdrawals.hold_off_withdrawals(edit tx)
   overlap = tx.one<Overlap>("""
     select * from {overlaps()} overlap where clip_id = {clip_id}

@@ -19,6 +19,16 @@ import ./publishing
 import ./trails
 import ./withdrawals
 
+// These claims cover every route, including any that's added later.
+
+// Runs are only saved by publishing, which has to check them for withdrawn material.
+claim never uses access.runs_to_add except [origins.save]
+claim never uses origins.save except [publishing.publish]
+
+// A withdrawal is only saved by a transaction that has waited for the clips on their way.
+claim never uses access.withdrawals_to_add except [withdrawals.save]
+claim before withdrawals.save(_, _, _, _) inside db.change { withdrawals.hold_off_clips returned _ }
+
 fn add_routes(edit router: http.Router<Text>) {
   accounts.add_routes(edit router)
   clips.add_routes(edit router)

@@ -38,6 +38,11 @@ fn publish(creator: Creator, edit tx: Tx, new: NewClip) -> Created<Published> {
       and origins.save(_, result.value.id, :picture, new.picture) returned _
   }
 
+  // Whatever is traced is then checked for withdrawn material, and passes.
+  claim if succeeds {
+    after origins.save(_, id, _, _) returned _ { affected.check_clear(_, id) returned _ }
+  }
+
   duration_ms = duration_of(new)
 
   // This comes before the clip has a row, so that it can't excerpt itself by guessing its id.

@@ -52,17 +52,19 @@ fn withdraw(creator: Creator, edit tx: Tx, id: Int, new: NewWithdrawal) -> Creat
 
   hold_off_clips(edit tx)
   check_quota(edit tx, clip, new.track, span)
-  withdrawal = tx.execute_one<Withdrawal>("""
+  Created(Receipt {
+    withdrawal: format.Flat(save(edit tx, clip.id, new.track, span)),
+    borrowed: runs.filter(run => run.origin_clip_id != clip.id),
+  })
+}
+
+fn save(edit tx: Tx, clip_id: Int, track: Track, span: Span) -> Withdrawal {
+  tx.execute_one<Withdrawal>("""
     insert into {access.withdrawals_to_add()} (clip_id, track, start_ms, end_ms)
-    values ({clip.id}, {new.track}, {span.start_ms}, {span.end_ms})
+    values ({clip_id}, {track}, {span.start_ms}, {span.end_ms})
     on conflict (clip_id, track, start_ms, end_ms) do nothing returning *
     """)
     else fail error.conflict("That passage is withdrawn already.", code: "already_withdrawn")
-
-  Created(Receipt {
-    withdrawal: format.Flat(withdrawal),
-    borrowed: runs.filter(run => run.origin_clip_id != clip.id),
-  })
 }
 
 // The whole track can always be withdrawn, so the quota never keeps a creator's work in use.
