@@ -24,7 +24,7 @@ pub type Moderator = verbs.HasRole<Text, 1>
 expect Int(Role.moderator) == 1
 
 // Anyone with an account, whatever its role. The rate limits how much one of them can store.
-pub check Creator { account: auth.Owner }
+pub check Creator { pub readonly account: auth.Owner }
 
 const writes_per_creator = rate.Rate { name: "writes", n: 2000, per: 1h }
 

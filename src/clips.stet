@@ -32,8 +32,11 @@ pub fn get(edit tx: Tx, id: Int) -> Clip {
 
 // Clips are public, so someone else's gets 403 and not 404.
 pub fn get_own(edit tx: Tx, creator: Creator, id: Int) -> Clip {
+  // It gives the caller their own clip, and never anyone else's.
+  claim succeeds == (last get(_, id) returned saved and "{saved.creator_id}" == creator.account.id)
+
   clip = get(edit tx, id)
-  if tx.one<Int>("select id from {access.own_clips(creator)} where id = {id}") is none {
+  if "{clip.creator_id}" != creator.account.id {
     fail error.forbidden("That's someone else's clip.", code: "not_your_clip")
   }
 

@@ -29,6 +29,11 @@ claim never uses origins.save except [publishing.publish]
 claim never uses access.withdrawals_to_add except [withdrawals.save]
 claim before withdrawals.save(_, _, _, _) inside db.change { withdrawals.hold_off_clips returned _ }
 
+// Nobody withdraws from a clip that isn't theirs.
+claim before withdrawals.save(_, clip_id, _, _) inside db.change {
+  clips.get_own(_, _, clip_id) returned _
+}
+
 fn add_routes(edit router: http.Router<Text>) {
   accounts.add_routes(edit router)
   clips.add_routes(edit router)

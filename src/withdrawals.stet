@@ -41,6 +41,16 @@ pub data Withdrawal is Json, Row {
 data Receipt is Json { withdrawal: format.Flat<Withdrawal>, borrowed: List<Run> }
 
 fn withdraw(creator: Creator, edit tx: Tx, id: Int, new: NewWithdrawal) -> Created<Receipt> {
+  // The passage that's saved is the one that was asked for, and a receipt means that it was.
+  claim before save(_, clip_id, track, passage) {
+    clip_id == id
+      and track == new.track
+      and passage.start_ms == new.start_ms
+      and passage.end_ms == new.end_ms
+  }
+
+  claim if succeeds { save returned _ }
+
   clip = clips.get_own(edit tx, creator, id)
   if new.end_ms > clip.duration_ms { fail clips.past_end("end_ms", clip.duration_ms) }
 
@@ -53,7 +63,7 @@ fn withdraw(creator: Creator, edit tx: Tx, id: Int, new: NewWithdrawal) -> Creat
   hold_off_clips(edit tx)
   check_quota(edit tx, clip, new.track, span)
   Created(Receipt {
-    withdrawal: format.Flat(save(edit tx, clip.id, new.track, span)),
+    withdrawal: format.Flat(save(edit tx, id, new.track, span)),
     borrowed: runs.filter(run => run.origin_clip_id != clip.id),
   })
 }
