@@ -13,7 +13,11 @@ pub fn add_routes(edit router: http.Router<Text>) {
 }
 
 data Credit is Json, Row { creator_id: Int, creator_name: Text, picture_ms: Ms, sound_ms: Ms }
+
+// The totals come from SQL, which no proof can see. If they don't add up, nobody is shown them.
 data Credits is Json { duration_ms: Length, credits: List<Credit> }
+  where credits.sum(credit => Int(credit.picture_ms)) == duration_ms,
+    credits.sum(credit => Int(credit.sound_ms)) == duration_ms
 
 fn show_credits(_: Anyone, edit tx: Tx, id: Int) -> Credits {
   duration_ms = clips.get(edit tx, id).duration_ms

@@ -2,6 +2,7 @@
 import json
 import keys { FakeKeys }
 import random
+import sim
 import sql
 import tasks
 import server/access_test { Customer }
@@ -289,6 +290,24 @@ test "equal screen time is ranked by sound and then by the older account, and na
     mashup = post_clip(creators[0], [excerpt(2, 0, 200), excerpt(1, 0, 300)], picture)
     expect credits_of(mashup.int_at("id"))
       == [("di", 100, 300), ("bo", 100, 200), ("cy", 100, 0), ("ann", 100, 0), ("cy", 100, 0)]
+  })
+}
+
+// Only someone who has turned the database's rules off could save this.
+const clip_with_a_gap: Sql = """
+  alter table clip disable trigger user;
+  alter table run disable trigger user;
+  insert into clip (creator_id, title, duration_ms) values (1, 'Sound gap', 10), (1, 'Picture gap', 10);
+  insert into run values (1, 'sound', 0, 9, 1, 0), (1, 'picture', 0, 10, 1, 0),
+    (2, 'sound', 0, 10, 2, 0), (2, 'picture', 0, 9, 2, 0)
+  """
+
+test "credits that don't add up to the clip's length aren't shown" {
+  sim.allow_panics(2)
+  test_db.run(main, database.Migrations.steps, inserts: [clip_with_a_gap], () => {
+    for id in [1, 2] {
+      expect anonymous().get("/clips/{id}/credits").status() == 500
+    }
   })
 }
 
