@@ -99,6 +99,8 @@ pub fn trace_track(clip_id: Int, cuts: [Cut]) -> Lineage {
   for done, cut in cuts {
     // The runs so far are those of a track that ends after the cuts so far.
     invariant lineage.length == total_length(cuts[..done])
+
+    // Adding a cut leaves the origin of each earlier moment as it was.
     invariant every at: Int {
       origin_in(lineage.runs, at) == true_origin(clip_id, cuts[..done], at)
     }
