@@ -5,6 +5,7 @@
 - **Is screen time totalled for one clip, or for the whole catalog?** Here it's for one clip, since that's what a viewer is watching.
 - **Can permission be given back?** The spec doesn't say so, so a withdrawal is final.
 - **What happens to a published clip that a withdrawal reaches?** Here it keeps its record, its trail and its credits. Cutting the video is the moderators' job.
+- **Does a clip ever have to be erased, or its title corrected?** The spec doesn't say so, and the database refuses both, even from an operator. Allowing either takes a migration that drops a rule.
 
 ## Rules that must always hold
 1. Every millisecond of my clip's sound, and of its picture, traces to exactly one original: the one that it really came from.
@@ -13,6 +14,7 @@
 4. Once my withdrawal is accepted, nobody can publish a clip that reuses any of it, not even one that was already on its way.
 5. Nobody but me can withdraw what I made.
 6. A clip is published whole or not at all, and its timeline never changes afterward.
+7. No clip or withdrawal is ever changed or removed.
 
 ## Other rules
 - An excerpt comes from the same track of its source, and plays forward at its own speed.

@@ -11,6 +11,8 @@ It needs Postgres 14 or later. Any number of copies can share one database, and 
 
 That serves http://127.0.0.1:8080 on a development database. To use your own, set `DATABASE_URL` and run the program by itself. `HOST`, `PORT` and `HOSTS` say where it listens, and which names it answers to.
 
+The first start on a database from an earlier build checks every saved clip against the rules below, and stops if one breaks them. That takes about a second for 500,000 runs. On a much larger one, stop the other copies first, since a migration gives up if it keeps them waiting.
+
 ## An example
 The admin adds Ann and Bo, and gets their tokens.
 
@@ -59,21 +61,33 @@ Times are whole milliseconds, and a span includes its start but not its end. A `
 
 - A list has up to 1,000 `items`, or `?limit=` of them. If it has a `next`, pass that as `?after=` for more.
 - A trail has up to 1,000 steps, or `?limit=` of them. If `is_complete` is false, the rest is the trail of its last step.
-- Send an `Idempotency-Key` header with a clip or a withdrawal to make a retry safe.
+- Send an `Idempotency-Key` header with a clip or a withdrawal to make a retry safe. For a day, a retry of one that was saved gets the first reply, even if the clip's material has since been withdrawn. The same key on another request gets 409 `key_reused`.
 - A refusal has an `error` to read, and these have a `code` too: 403 `not_your_clip`; 409 `withdrawn`, `already_withdrawn` or `too_many_withdrawals`; 422 `tracks_differ`, `too_long`, `unknown_source`, `past_end`, `too_fragmented` or `not_original`.
 
 **Limits.** A clip lasts up to an hour. A track has up to 1,000 segments, and its excerpts hold up to 10,000 pieces of original material. A track takes 200 withdrawals, and after that can still be withdrawn whole. An account may try 2,000 clips and withdrawals an hour on each copy of the server. Remixes can go any number of generations deep.
 
 ## What's proved, and what's tested
-**Proved,** in src/lineage.stet:
-- Given the footage that a new track excerpts, tracing it leaves no gap or overlap, and gives each millisecond the origin of the moment that it shows. Loading that footage and saving the answer are only tested.
-- Given a stretch of a track and a withdrawn passage of its origin, the marked span is exactly the milliseconds that play the passage. Finding those stretches is SQL, and is only tested.
+The numbers are those of the rules in NOTES.md. A proof knows which statements are sent, but not what their SQL does, so each says where it stops.
 
-**Checked at run time:** the footage that's loaded for an excerpt covers it with no gap, and the database refuses an excerpt of a clip that isn't older.
+**Proved:**
+- **Origins (1).** Given the footage that was found for each excerpt, the runs that are sent to be saved leave no gap or overlap, and give each millisecond the origin of the moment that it shows. Finding that footage is only tested.
+- **Spans (3).** Given a run and a withdrawn passage of its origin, the marked span is exactly the milliseconds that play the passage. A run ends only where its origin jumps. Finding the runs that a withdrawal reaches is only tested.
+- **Reuse (4).** Only publishing saves runs, and it succeeds only if it then takes the lock, looks for withdrawn material in that clip, and finds none. No route saves a withdrawal without taking the lock in the same transaction. That the search misses nothing, and that the lock makes them take turns, are only tested.
+- **Who withdraws (5).** No route saves a withdrawal unless the same transaction has loaded that clip and found the caller to be its creator. The passage that it's told to save is the one that was asked for. Signing in, and the SQL that loads the clip and saves the passage, are only tested.
+- **Timelines (6).** Publishing succeeds only if both tracks were sent to be saved and traced, as they were registered, under the id in the reply. A row that records a segment reads back as that segment.
+
+**Checked by the database at each commit,** whichever program writes:
+- A clip's segments cover each of its tracks exactly once, and so do its runs (1, 6). It doesn't check that the runs agree with the segments.
+- An excerpt is of an older clip. A run's origin is in an older clip, or is the run's own place (1).
+- No clip, segment, run or withdrawal is changed or removed, and nothing is added to a published track (6, 7).
+
+**Checked on every request:**
+- The footage that's loaded for an excerpt covers it with no gap (1).
+- A clip's credits add up to its length, for picture and for sound (2). Whose time is whose is only tested.
 
 **Only tested:**
-- Origins, trails, credits, affected spans and the refusal of withdrawn material agree with a model that keeps every millisecond, on random histories.
+- On random histories, the server agrees with a model that keeps every millisecond. That covers origins, trails, credits and their order, affected spans and where they're split, a withdrawal's `borrowed`, and which clips and withdrawals are accepted.
 - A clip that races a withdrawal is either refused or on the moderators' first list, even across two copies of the server.
-- Only a clip's creator withdraws from it, and each route turns away the wrong callers.
-- A clip is saved whole and once, through crashes and lost replies. No route changes one afterward.
+- Each route turns away the wrong callers.
+- With an `Idempotency-Key`, a clip, a remix or a withdrawal is saved whole and once, through crashes, lost replies and retries that overlap.
 - The largest clips that the limits allow are published in about a second.
