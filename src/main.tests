@@ -378,6 +378,19 @@ test "a track that has used up its withdrawals can still be withdrawn whole" {
   })
 }
 
+test "a creator who repeats their last allowed withdrawal is told that it's done" {
+  set_time_limit(2m)
+  with_server(() => {
+    ann = add_account("ann")
+    song = publish(ann, [original(1000)])
+    for at in 0..200 {
+      expect withdraw(ann, song, :sound, at, at + 1).status() == 201
+    }
+
+    expect refusal(withdraw(ann, song, :sound, 199, 200)) == "409 already_withdrawn"
+  })
+}
+
 // ## Affected spans
 
 data AffectedSpan is json.Json {
