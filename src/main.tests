@@ -391,6 +391,24 @@ test "a creator who repeats their last allowed withdrawal is told that it's done
   })
 }
 
+test "a refusal tells whether the passage is withdrawn, however full the track is" {
+  set_time_limit(2m)
+  with_server(() => {
+    ann = add_account("ann")
+    song = publish(ann, [original(1000)])
+
+    // These go past the limit, then take the whole track, and then go on.
+    for end in List.filled_by(202, i => i + 1) + [1000, 999] {
+      is_saved = withdraw(ann, song, :sound, 0, end).status() == 201
+      expect is_saved == (end <= 200 or end == 1000)
+      expect refusal(withdraw(ann, song, :sound, 0, end))
+        == if is_saved { "409 already_withdrawn" } else { "409 too_many_withdrawals" }
+    }
+
+    expect admin().get("/withdrawals").int_at("items.size") == 201
+  })
+}
+
 // ## Affected spans
 
 data AffectedSpan is json.Json {
