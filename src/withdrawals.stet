@@ -61,9 +61,10 @@ fn withdraw(creator: Creator, edit tx: Tx, id: Int, new: NewWithdrawal) -> Creat
   }
 
   hold_off_clips(edit tx)
+  withdrawal = save(edit tx, id, new.track, span)
   check_quota(edit tx, clip, new.track, span)
   Created(Receipt {
-    withdrawal: format.Flat(save(edit tx, id, new.track, span)),
+    withdrawal: format.Flat(withdrawal),
     borrowed: runs.filter(run => run.origin_clip_id != clip.id),
   })
 }
@@ -77,6 +78,7 @@ fn save(edit tx: Tx, clip_id: Int, track: Track, span: Span) -> Withdrawal {
     else fail error.conflict("That passage is withdrawn already.", code: "already_withdrawn")
 }
 
+// Fails if the passage that was just saved is one too many. A repeat never gets this far.
 // The whole track can always be withdrawn, so the quota never keeps a creator's work in use.
 fn check_quota(edit tx: Tx, clip: Clip, track: Track, span: Span) {
   if span.length() == clip.duration_ms { return }
@@ -86,9 +88,9 @@ fn check_quota(edit tx: Tx, clip: Clip, track: Track, span: Span) {
       "select count(*) from {access.withdrawals()} where clip_id = {clip.id} and track = {track}"
     )
   )
-  if count >= max_withdrawals_per_track {
+  if count > max_withdrawals_per_track {
     fail error.conflict(
-      "That track has {count} withdrawals, so now it can only be withdrawn whole.",
+      "That track has {count - 1} withdrawals, so now it can only be withdrawn whole.",
       code: "too_many_withdrawals",
     )
   }
