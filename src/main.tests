@@ -591,6 +591,32 @@ test "a withdrawal waits for a clip that has been cleared, but is slow to commit
   })
 }
 
+fn time_at(reply: Reply, field: Str) -> Moment { json.decode<Moment>(reply.json_at(field)) }
+
+fn published_at(clip_id: Int) -> Moment {
+  time_at(anonymous().get("/clips/{clip_id}"), "published_at")
+}
+
+test "a withdrawal is dated when it takes effect, and not when it began to wait" {
+  test_db.run(main, database.Migrations.steps, inserts: [pausable_commits], () => {
+    ann = add_account("ann")
+    song = publish(ann, [original(100)])
+    start = Clock.now()
+    (_, _, receipt) = tasks.all(
+      () => pause_commits(2s),
+      () => {
+        wait(500ms)
+        publish(ann, [excerpt(song, 0, 100)])
+      },
+      () => {
+        wait(1s)
+        withdraw(ann, song, :sound, 0, 1)
+      },
+    )
+    expect start + 2s <= time_at(receipt, "withdrawn_at") <= Clock.now()
+  })
+}
+
 // ## Retries
 
 fn with_key(client: TestClient) -> TestClient { client.with_header("idempotency-key", "k") }
