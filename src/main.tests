@@ -617,6 +617,36 @@ test "a withdrawal is dated when it takes effect, and not when it began to wait"
   })
 }
 
+// The database stalls at each stage of a withdrawal's saving, so that a later clip can overtake it.
+test "no clip that holds withdrawn material is dated after the withdrawal" {
+  set_time_limit(2m)
+  with_server(() => {
+    (ann, bo) = (add_account("ann"), add_account("bo"))
+    var statuses = Set<Int>()
+    for delay in 0..20 {
+      song = publish(ann, [original(100)])
+      remix = [excerpt(song, 0, 100)]
+      set_peer("sql", :slow(10ms))
+      (receipt, published) = tasks.all(
+        () => withdraw(ann, song, :sound, 0, 1),
+        () => {
+          wait(7ms * delay)
+          set_peer("sql", :slow(500ms))
+          wait(30ms)
+          set_peer("sql", :ok)
+          post_clip(bo, remix, remix)
+        },
+      )
+      statuses.add(published.status())
+      if published.status() == 201 {
+        expect published_at(published.int_at("id")) <= time_at(receipt, "withdrawn_at")
+      }
+    }
+
+    expect statuses == Set.of([201, 409])
+  })
+}
+
 // ## Retries
 
 fn with_key(client: TestClient) -> TestClient { client.with_header("idempotency-key", "k") }
