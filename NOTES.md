@@ -23,6 +23,7 @@
 - Material that plays twice is credited twice. Someone who only passed it on is in the trail, but not in the credits.
 - Credits with equal screen time are ranked by their sound, and then by the older account.
 - A withdrawal binds its own creator too: they can't reuse the passage either.
+- A withdrawal is dated when it takes effect, so no clip that holds its material is dated later.
 - Withdrawals may overlap, and each lists its own spans. Two spans that touch are listed apart unless they also follow on in the original.
 - A withdrawal's spans are listed by clip, oldest first, and then by time. A clip's own list has no set order.
 - A refused clip is told of one withdrawn span. The affected spans of its sources show the rest.

@@ -626,12 +626,12 @@ test "no clip that holds withdrawn material is dated after the withdrawal" {
     for delay in 0..20 {
       song = publish(ann, [original(100)])
       remix = [excerpt(song, 0, 100)]
-      set_peer("sql", :slow(10ms))
+      set_peer("sql", :slow(10ms), optional: true)  // With no delay, the stall replaces this.
       (receipt, published) = tasks.all(
         () => withdraw(ann, song, :sound, 0, 1),
         () => {
           wait(7ms * delay)
-          set_peer("sql", :slow(500ms))
+          set_peer("sql", :slow(500ms), optional: true)  // The withdrawal may be over by now.
           wait(30ms)
           set_peer("sql", :ok)
           post_clip(bo, remix, remix)

@@ -69,10 +69,11 @@ fn withdraw(creator: Creator, edit tx: Tx, id: Int, new: NewWithdrawal) -> Creat
   })
 }
 
+// It's dated once it has the lock. A clip may have got ahead of it since the transaction's now().
 fn save(edit tx: Tx, clip_id: Int, track: Track, span: Span) -> Withdrawal {
   tx.execute_one<Withdrawal>("""
-    insert into {access.withdrawals_to_add()} (clip_id, track, start_ms, end_ms)
-    values ({clip_id}, {track}, {span.start_ms}, {span.end_ms})
+    insert into {access.withdrawals_to_add()} (clip_id, track, start_ms, end_ms, withdrawn_at)
+    values ({clip_id}, {track}, {span.start_ms}, {span.end_ms}, clock_timestamp())
     on conflict (clip_id, track, start_ms, end_ms) do nothing returning *
     """)
     else fail error.conflict("That passage is withdrawn already.", code: "already_withdrawn")
