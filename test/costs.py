@@ -1,9 +1,10 @@
 #!/usr/bin/env python3
-"""A clip's 20,000 runs can each meet 200 withdrawals. No request may work through all those pairs.
+"""A clip's 20,000 runs can each meet 200 withdrawals. That mustn't let it hold up other callers.
 
 Each time is compared with how long the clip took to publish, so it suits a machine of any speed.
 """
 import time
+from concurrent.futures import ThreadPoolExecutor
 
 from service import excerpt, original, running
 
@@ -25,7 +26,21 @@ def expect_within(budget, name, measure):
     raise AssertionError(f"{name} took {min(tries):.2f} s, and publishing took {budget:.2f} s")
 
 
-def check_costs(server, name, passages):
+def longest_withdrawal_during(server, action):
+    """A clip's check holds a lock that every withdrawal needs, whoever's it is."""
+    cy = server.add_creator("cy")
+    longest = 0
+    with ThreadPoolExecutor(1) as pool:
+        acting = pool.submit(action)
+        while not acting.done():
+            song = server.publish(cy, [original(1)])
+            longest = max(longest, seconds_for(lambda: server.withdraw(cy, song, "sound", 0, 1)))
+            time.sleep(0.05)
+        acting.result()
+    return longest
+
+
+def check_costs(server, name, passages, repost_status):
     ann, bo = server.add_creator("ann"), server.add_creator("bo")
     song = server.publish(ann, [original(1000)])
     bar = server.publish(bo, [excerpt(song, 600, 800)] * 1000)
@@ -38,9 +53,24 @@ def check_costs(server, name, passages):
         for at in passages:
             server.withdraw(ann, song, track, at, at + 1)
 
-    path = f"/clips/{loop}/affected"
-    expect_within(budget, f"{name}: {path}", lambda: seconds_for(lambda: server.get(path)))
+    lists = ["affected?limit=1", "affected?limit=1000", "origins?track=sound"]
+    pages = {path: server.get(f"/clips/{loop}/{path}") for path in lists}
+    later = [f"{path}&after={page['next']}" for path, page in pages.items() if "next" in page]
+    for path in lists + later + ["credits", "trail?track=sound&at_ms=1998000"]:
+        url = f"/clips/{loop}/{path}"
+        expect_within(budget, f"{name}: {url}", lambda: seconds_for(lambda: server.get(url)))
+
+    def repost():
+        assert server.try_publishing(bo, timeline)[0] == repost_status
+
+    expect_within(
+        budget,
+        f"{name}: another's withdrawal during a repost",
+        lambda: longest_withdrawal_during(server, repost),
+    )
 
 
 with running() as server:
-    check_costs(server, "every run is withdrawn", range(600, 800))
+    check_costs(server, "every run is withdrawn", range(600, 800), 409)
+    check_costs(server, "only the last run is", range(800, 1000), 409)
+    check_costs(server, "no run is", range(0, 200), 201)
