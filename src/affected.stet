@@ -36,14 +36,47 @@ data Overlap is Row {
   run: Run,
 }
 
+const withdrawal_reaches_run: Sql = """
+  withdrawal.clip_id = run.origin_clip_id and withdrawal.track = run.track
+  and withdrawal.start_ms < run.origin_start_ms + (run.end_ms - run.start_ms)
+  and withdrawal.end_ms > run.origin_start_ms
+  """
+
+const overlap_columns: Sql = """
+  withdrawal.id as withdrawal_id, withdrawal.start_ms as withdrawn_start_ms,
+  withdrawal.end_ms as withdrawn_end_ms, run.*
+  """
+
 fn overlaps() -> sql.Rows<Overlap> {
   """
-    select withdrawal.id as withdrawal_id, withdrawal.start_ms as withdrawn_start_ms,
-      withdrawal.end_ms as withdrawn_end_ms, run.*
-    from {access.runs()} join {access.withdrawals()}
-      on withdrawal.clip_id = run.origin_clip_id and withdrawal.track = run.track
-      and withdrawal.start_ms < run.origin_start_ms + (run.end_ms - run.start_ms)
-      and withdrawal.end_ms > run.origin_start_ms
+    select {overlap_columns}
+    from {access.runs()} join {access.withdrawals()} on {withdrawal_reaches_run}
+    """
+}
+
+// A clip can have millions of overlaps, which is too many to sort. These are its earliest from
+// `start_ms` on: those of the first `run_count` runs that have any. To find those runs, each
+// origin's withdrawals are merged once, so that a run isn't compared with them one by one.
+fn first_overlaps(clip_id: Int, start_ms: Int, run_count: Int) -> sql.Rows<Overlap> {
+  """
+    select {overlap_columns}
+    from (
+      select origin.clip_id, origin.track, origin.origin_clip_id, piece.*
+      from (
+        select clip_id, track, origin_clip_id, array_agg(start_ms) as starts,
+          array_agg(end_ms) as ends, array_agg(origin_start_ms) as origin_starts
+        from {access.runs()} where clip_id = {clip_id} and start_ms >= {start_ms}
+        group by clip_id, track, origin_clip_id) origin
+      cross join lateral (
+        select range_agg(int8range(withdrawal.start_ms, withdrawal.end_ms)) as passages
+        from {access.withdrawals()}
+        where withdrawal.clip_id = origin.origin_clip_id and withdrawal.track = origin.track) withdrawn
+      cross join lateral unnest(origin.starts, origin.ends, origin.origin_starts)
+        as piece (start_ms, end_ms, origin_start_ms)
+      where withdrawn.passages
+        && int8range(piece.origin_start_ms, piece.origin_start_ms + (piece.end_ms - piece.start_ms))
+      order by piece.start_ms fetch first ({run_count}) rows with ties) run
+    join {access.withdrawals()} on {withdrawal_reaches_run}
     """
 }
 
@@ -67,7 +100,7 @@ pub fn check_clear(edit tx: Tx, clip_id: Int) {
 
   withdrawals.hold_off_withdrawals(edit tx)
   overlap = tx.one<Overlap>("""
-    select * from {overlaps()} overlap where clip_id = {clip_id}
+    select * from {first_overlaps(clip_id, 0, 1)} overlap
     order by start_ms, withdrawn_start_ms, withdrawal_id limit 1
     """)
     else return
@@ -93,9 +126,33 @@ fn list_for_withdrawal(_: Moderator, edit tx: Tx, id: Int, paging: Paging) -> Pa
   as_affected(tx.page<Overlap>(rows, "clip_id, start_ms", paging.page()))
 }
 
+// A place in a clip's list. The library's cursor can't be read, so it couldn't narrow the search.
+data Cursor { start_ms: Int = 0, withdrawal_id: Int = 0 }
+
+fn Overlap.cursor_text(self) -> Text { "{@run.start_ms}-{@withdrawal_id}" }
+
+fn parse_cursor(text: Str) -> Cursor? {
+  (start_ms, withdrawal_id) = text.cut('-')
+  Cursor { start_ms: try start_ms.to_int(), withdrawal_id: try (try withdrawal_id).to_int() }
+}
+
+fn start_of_page(wanted: db.PageRequest) -> Cursor {
+  text = wanted.after else return Cursor {}
+  parse_cursor(text) else fail error.bad_request("after has to be the next of an earlier page")
+}
+
 // This is public, so that a remixer can see what to cut around.
 fn list_for_clip(_: Anyone, edit tx: Tx, id: Int, paging: Paging) -> Page<Affected> {
   clip = clips.get(edit tx, id)
-  rows = overlaps().where("clip_id = {clip.id}")
-  as_affected(tx.page<Overlap>(rows, "start_ms, withdrawal_id", paging.page()))
+  wanted = paging.page()
+  after = start_of_page(wanted)
+
+  // One more run tells whether there's a next page, and the two at the cursor may have nothing
+  // left.
+  rows = first_overlaps(clip.id, after.start_ms, wanted.limit + 3)
+    .where("(start_ms, withdrawal_id) > ({after.start_ms}, {after.withdrawal_id})")
+  var page =
+    tx.page<Overlap>(rows, "start_ms, withdrawal_id", db.PageRequest { limit: wanted.limit })
+  if page.next is not none { page.next = page.items[page.items.size - 1].cursor_text() }
+  as_affected(page)
 }

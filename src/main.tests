@@ -478,6 +478,33 @@ test "anyone can see which spans of a clip are withdrawn, by each withdrawal" {
   })
 }
 
+test "a clip's affected spans are the same at every page size" {
+  with_server(() => {
+    ann = add_account("ann")
+    song = publish(ann, [original(1000)])
+
+    // Both tracks have a run at each of these. Some meet two withdrawals, and some none.
+    remix =
+      publish(ann, [0, 0, 0, 500, 500, 500, 500, 5, 0, 5].map(at => excerpt(song, at, at + 10)))
+    for track in Track.all {
+      for at in [5, 12] {
+        expect withdraw(ann, song, track, at, at + 1).status() == 201
+      }
+    }
+
+    path = "/clips/{remix}/affected"
+    whole = all_items<AffectedSpan>(anonymous(), "{path}?limit=1000")
+    expect whole.size == 16
+    for limit in 1..=17 {
+      expect all_items<AffectedSpan>(anonymous(), "{path}?limit={limit}") == whole
+    }
+
+    for after in ["x", "1", "1-", "-1", "1-2-3", "99999999999999999999-1"] {
+      expect anonymous().get("{path}?after={after}").status() == 400
+    }
+  })
+}
+
 test "spans that touch are one span only if they follow on in the original" {
   with_server(() => {
     ann = add_account("ann")
