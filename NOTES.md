@@ -28,4 +28,5 @@
 - A withdrawal's spans are listed by clip, oldest first, and then by time. A clip's own list has no set order.
 - A refused clip is told of one withdrawn span. The affected spans of its sources show the rest.
 - The admin can do all that a moderator can. Neither can withdraw for a creator, though the admin issues every account's token, and so has to be trusted.
+- Large clips that are on their way at the same time aren't counted against each other, so together they can go over the hour's allowance.
 - Clip ids rise, but may skip numbers.

@@ -62,9 +62,9 @@ Times are whole milliseconds, and a span includes its start but not its end. A `
 - A list has up to 1,000 `items`, or `?limit=` of them. If it has a `next`, pass that as `?after=` for more.
 - A trail has up to 1,000 steps, or `?limit=` of them. If `is_complete` is false, the rest is the trail of its last step.
 - Send an `Idempotency-Key` header with a clip or a withdrawal to make a retry safe. For a day, a retry of one that was saved gets the first reply, even if the clip's material has since been withdrawn. The same key on another request gets 409 `key_reused`.
-- A refusal has an `error` to read, and these have a `code` too: 403 `not_your_clip`; 409 `withdrawn`, `already_withdrawn` or `too_many_withdrawals`; 422 `tracks_differ`, `too_long`, `unknown_source`, `past_end`, `too_fragmented` or `not_original`.
+- A refusal has an `error` to read, and these have a `code` too: 403 `not_your_clip`; 409 `withdrawn`, `already_withdrawn` or `too_many_withdrawals`; 422 `tracks_differ`, `too_long`, `unknown_source`, `past_end`, `too_fragmented` or `not_original`; 429 `too_many` or `too_many_large_clips`.
 
-**Limits.** A clip lasts up to an hour. A track has up to 1,000 segments, and its excerpts hold up to 10,000 pieces of original material. A track takes 200 withdrawals, and after that can still be withdrawn whole. An account may try 2,000 clips and withdrawals an hour on each copy of the server. Remixes can go any number of generations deep.
+**Limits.** A clip lasts up to an hour. A track has up to 1,000 segments, and its excerpts hold up to 10,000 pieces of original material. A track takes 200 withdrawals, and after that can still be withdrawn whole. An account may try 2,000 clips and withdrawals an hour on each copy of the server. A clip is large if its segments and its runs (the stretches that `origins` lists) number over 200, and an account's large clips may have 500,000 of those an hour, which is 20 of the largest. Remixes can go any number of generations deep.
 
 ## What's proved, and what's tested
 The numbers are those of the rules in NOTES.md. A proof knows which statements are sent, but not what their SQL does, so each says where it stops.
@@ -90,4 +90,5 @@ The numbers are those of the rules in NOTES.md. A proof knows which statements a
 - A clip that races a withdrawal is either refused or on the moderators' first list, even across two copies of the server.
 - Each route turns away the wrong callers.
 - With an `Idempotency-Key`, a clip, a remix or a withdrawal is saved whole and once, through crashes, lost replies and retries that overlap.
-- The largest clips that the limits allow are published in about a second.
+- The largest clips that the limits allow are published in about a second. With 200 withdrawals from their source, a page of their affected spans costs less than that, and so does the wait that their check causes another's withdrawal.
+- An account's large clips stop at its allowance, even across two copies of the server.

@@ -23,7 +23,7 @@ pub type Admin = Staff<Text>
 pub type Moderator = verbs.HasRole<Text, 1>
 expect Int(Role.moderator) == 1
 
-// Anyone with an account, whatever its role. The rate limits how much one of them can store.
+// Anyone with an account, whatever its role. The rate counts requests, whatever their size.
 pub check Creator { pub readonly account: auth.Owner }
 
 const writes_per_creator = rate.Rate { name: "writes", n: 2000, per: 1h }
@@ -86,6 +86,17 @@ Clips is tables.OfMember {
 pub fn clips() -> sql.Rows<Clips> { Clips.whole().shared().read_only() }
 
 pub fn own_clips(creator: Creator) -> sql.Writable<Clips> { Clips.writable(creator.account) }
+
+pub type LargeClips {}
+
+LargeClips is tables.OfMember {
+  name = "large_clip"
+  member_column = "creator_id"
+}
+
+pub fn own_large_clips(creator: Creator) -> sql.Writable<LargeClips> {
+  LargeClips.writable(creator.account)
+}
 
 pub type Segments {}
 Segments is tables.Shared { name = "segment" }

@@ -124,5 +124,17 @@ pub Migrations is db.Schema {
       "validate_origin_is_older_or_here",
       "alter table run validate constraint origin_is_older_or_here",
     ).ignorable(),
+    // The clips that count against their creator's allowance.
+    db.step(
+      "create_large_clip",
+      """
+        create table large_clip (
+          id bigserial primary key,
+          creator_id bigint not null references account,
+          row_count bigint not null check (row_count > 0),
+          published_at timestamptz not null default now());
+        create index large_clip_by_creator on large_clip (creator_id, published_at)
+        """,
+    ).ignorable(),
   ]
 }

@@ -159,6 +159,39 @@ test "one creator's flood of writes is stopped, and another's write isn't" {
   })
 }
 
+// This leaves the admin 402 rows, until half an hour into the scene.
+const nearly_spent_allowance: Sql = """
+  insert into large_clip (creator_id, row_count, published_at)
+  values (1, 500000 - 402, now() + interval '30 minutes')
+  """
+
+// Its rows are the sound's segments, the picture's one, and a run for each track.
+fn post_clip_of_size(creator: TestClient, row_count: Int) -> Reply {
+  post_clip(creator, List.filled(row_count - 3, original(1)), [original(row_count - 3)])
+}
+
+test "large clips may use all of an hour's allowance, and ordinary ones don't need it" {
+  test_db.run(main, database.Migrations.steps, inserts: [nearly_spent_allowance], () => {
+    expect refusal(post_clip_of_size(admin(), 403)) == "429 too_many_large_clips"
+
+    // A retry isn't counted again.
+    for _ in 0..3 {
+      expect post_clip_of_size(with_key(admin()), 201).status() == 201
+    }
+
+    expect post_clip_of_size(admin(), 200).status() == 201
+    expect post_clip_of_size(admin(), 201).status() == 201
+    expect refusal(post_clip_of_size(admin(), 201)) == "429 too_many_large_clips"
+    expect post_clip_of_size(admin(), 200).status() == 201
+    expect post_clip_of_size(add_account("ann"), 201).status() == 201
+
+    wait(29m)
+    expect refusal(post_clip_of_size(admin(), 201)) == "429 too_many_large_clips"
+    wait(2m)
+    expect post_clip_of_size(admin(), 201).status() == 201
+  })
+}
+
 // ## Origins
 
 // Follows `next` to the end of a list. The path has to have a query already.

@@ -43,7 +43,8 @@ const max_borrowed_runs = 10_000
 data RunRow is Row { clip_id: Int, track: Track, run: Run }
 
 // Traces a new clip's track, whose excerpts have to lie within their sources, and saves its runs.
-pub fn save(edit tx: Tx, clip_id: Int, track: Track, timeline: Timeline) {
+// Returns how many there are.
+pub fn save(edit tx: Tx, clip_id: Int, track: Track, timeline: Timeline) -> Int {
   // What's saved is this timeline's trace, whole, under this clip and track.
   claim before Tx.insert_all<access.Runs, sql.Everyone, RunRow>(_, _, saved, _) {
     last load_sources(_, track, timeline) returned sources
@@ -55,7 +56,7 @@ pub fn save(edit tx: Tx, clip_id: Int, track: Track, timeline: Timeline) {
   }
 
   runs = trace_timeline(clip_id, timeline, load_sources(edit tx, track, timeline)).runs
-  _ = tx.insert_all(access.runs_to_add(), runs.map(run => RunRow { clip_id, track, run }))
+  tx.insert_all(access.runs_to_add(), runs.map(run => RunRow { clip_id, track, run }))
 }
 
 // Original material is its own origin, and an excerpt has the origin of the moment that it shows.

@@ -8,6 +8,7 @@ import server/row
 import server/verbs { Verbs }
 import ./access { Creator }
 import ./affected
+import ./allowance
 import ./clips
 import ./origins
 import ./spans { Length, Track, max_clip_ms }
@@ -52,11 +53,13 @@ fn publish(creator: Creator, edit tx: Tx, new: NewClip) -> Created<Published> {
     insert into {access.own_clips(creator)} (title, duration_ms)
     values ({new.title}, {duration_ms}) returning *
     """))
+  var row_count = new.sound.size + new.picture.size
   for track in Track.all {
     timelines.save(edit tx, clip.id, track, new.timeline(track))
-    origins.save(edit tx, clip.id, track, new.timeline(track))
+    row_count += origins.save(edit tx, clip.id, track, new.timeline(track))
   }
 
+  allowance.spend(edit tx, creator, row_count)
   affected.check_clear(edit tx, clip.id)
   Created(clip)
 }
