@@ -783,6 +783,17 @@ test "a retry after a withdrawal is told of the clip that was saved, and publish
   })
 }
 
+test "what's kept for a retry is small, however long the receipt is" {
+  with_server(() => {
+    ann = add_account("ann")
+    beat = publish(ann, [original(1)])
+    bar = publish(ann, List.filled(500, excerpt(beat, 0, 1)) + [original(1)])
+    expect withdraw(with_key(ann), bar, :sound, 0, 501).int_at("borrowed.size") == 500
+    expect test_db.rows("select 1 from acted_once").size == 1
+    expect test_db.rows("select 1 from acted_once where length(acted_once::text) > 2000").is_empty()
+  })
+}
+
 // ## Every route
 
 fn set_up_creator(name: Str) -> Customer {
