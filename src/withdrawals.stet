@@ -18,7 +18,8 @@ import ./origins
 import ./spans { Ms, Span, Track }
 
 pub fn add_routes(edit router: http.Router<Text>) {
-  router.change("POST /clips/:id/withdrawals", withdraw)
+  // A receipt can be 800 KB, so only its withdrawal's id is kept for a retry.
+  router.change_then("POST /clips/:id/withdrawals", withdraw, show_receipt)
   router.read("GET /withdrawals", list_withdrawals)
 }
 
@@ -40,7 +41,12 @@ pub data Withdrawal is Json, Row {
 // `borrowed` is the parts of the passage that weren't withdrawn, with where they were first made.
 data Receipt is Json { withdrawal: format.Flat<Withdrawal>, borrowed: List<Run> }
 
-fn withdraw(creator: Creator, edit tx: Tx, id: Int, new: NewWithdrawal) -> Created<Receipt> {
+fn withdraw(
+  creator: Creator,
+  edit tx: Tx,
+  id: Int,
+  new: NewWithdrawal,
+) -> http.Noted<db.NoNote, Int> {
   // The passage that's saved is the one that was asked for, and a receipt means that it was.
   claim before save(_, clip_id, track, passage) {
     clip_id == id
@@ -63,9 +69,17 @@ fn withdraw(creator: Creator, edit tx: Tx, id: Int, new: NewWithdrawal) -> Creat
   hold_off_clips(edit tx)
   withdrawal = save(edit tx, id, new.track, span)
   check_quota(edit tx, clip, new.track, span)
+  http.Noted { note: (), reply: withdrawal.id }
+}
+
+// Withdrawals and runs never change, so a retry gets the same receipt.
+fn show_receipt(_: Creator, edit tx: Tx, withdrawal_id: Int) -> Created<Receipt>? {
+  withdrawal = row.required(tx.find<Withdrawal>(access.withdrawals(), withdrawal_id))
+  span = Span { start_ms: withdrawal.start_ms, end_ms: withdrawal.end_ms }
+  runs = origins.within(edit tx, withdrawal.clip_id, withdrawal.track, span)
   Created(Receipt {
     withdrawal: format.Flat(withdrawal),
-    borrowed: runs.filter(run => run.origin_clip_id != clip.id),
+    borrowed: runs.filter(run => run.origin_clip_id != withdrawal.clip_id),
   })
 }
 

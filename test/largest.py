@@ -63,7 +63,7 @@ def mostly_borrowed(server):
 
 
 def longest_receipt(server):
-    """A reply of over 1 MiB isn't kept for a retry. Here each time in it has seven digits."""
+    """Each time in this receipt has seven digits."""
     ed = server.add_creator("ed")
     song = server.publish(ed, [original(HOUR)])
     bar = server.publish(ed, [excerpt(song, HOUR - 1, HOUR)] * 1000)
