@@ -81,6 +81,17 @@ fn first_overlaps(clip_id: Int, start_ms: Int, run_count: Int) -> sql.Rows<Overl
 }
 
 fn Overlap.affected(self) -> Affected {
+  // What's reported is each moment of the run that plays the passage, and no other.
+  claim result.withdrawal_id == @withdrawal_id
+    and result.clip_id == @clip_id
+    and result.track == @track
+  claim every at: Int {
+    result.part.value.has(at)
+      == (@run.has(at) and @withdrawn_start_ms <= @run.origin_of(at).at < @withdrawn_end_ms)
+  }
+
+  claim every at: Int { result.part.value.origin_of(at) == @run.origin_of(at) }
+
   withdrawn = Span { start_ms: @withdrawn_start_ms, end_ms: @withdrawn_end_ms }
   part = @run.part_made_in(withdrawn) else panic("the query only returns runs that overlap")
   Affected {
@@ -97,6 +108,9 @@ pub fn check_clear(edit tx: Tx, clip_id: Int) {
   // It looks only once it has the lock, and passes only if it finds nothing.
   claim before Tx.one<Overlap>(_, _) { withdrawals.hold_off_withdrawals returned _ }
   claim if succeeds { last Tx.one<Overlap>(_, _) returned none }
+
+  // It searches this clip, from its start.
+  claim before Tx.one<Overlap>(_, _) { last first_overlaps(clip_id, 0, 1) returned _ }
 
   withdrawals.hold_off_withdrawals(edit tx)
   overlap = tx.one<Overlap>("""

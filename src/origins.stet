@@ -55,6 +55,10 @@ pub fn save(edit tx: Tx, clip_id: Int, track: Track, timeline: Timeline) -> Int 
       }
   }
 
+  claim if succeeds {
+    Tx.insert_all<access.Runs, sql.Everyone, RunRow>(_, _, _, _) returned _
+  }
+
   runs = trace_timeline(clip_id, timeline, load_sources(edit tx, track, timeline)).runs
   tx.insert_all(access.runs_to_add(), runs.map(run => RunRow { clip_id, track, run }))
 }

@@ -71,6 +71,10 @@ pub fn save(edit tx: Tx, clip_id: Int, track: Track, timeline: Timeline) {
     }
   }
 
+  claim if succeeds {
+    Tx.insert_all<access.Segments, sql.Everyone, SegmentRow>(_, _, _, _) returned _
+  }
+
   var rows = List<SegmentRow>(), start_ms = 0
   for done, segment in timeline {
     invariant start_ms == start_of(timeline, done) and rows.size == done

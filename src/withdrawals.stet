@@ -55,7 +55,7 @@ fn withdraw(
       and passage.end_ms == new.end_ms
   }
 
-  claim if succeeds { save returned _ }
+  claim if succeeds { last save returned saved and result.reply == saved.id }
 
   clip = clips.get_own(edit tx, creator, id)
   if new.end_ms > clip.duration_ms { fail clips.past_end("end_ms", clip.duration_ms) }
