@@ -83,6 +83,7 @@ The numbers are those of the rules in NOTES.md. A proof knows which statements a
 
 **Checked on every request:**
 - The footage that's loaded for an excerpt covers it with no gap (1).
+- A trail that ends before its limit ends at the origin that the clip's runs give (1).
 - A clip's credits add up to its length, for picture and for sound (2). Whose time is whose is only tested.
 
 **Only tested:**

@@ -286,6 +286,24 @@ test "a trail that's cut short says so, and still names the origin" {
   })
 }
 
+// The database allows this. Clip 2's segments say that it's an excerpt, and its runs that it isn't.
+const runs_at_odds_with_segments: Sql = """
+  with clips as (
+    insert into clip (creator_id, title, duration_ms) values (1, 'Song', 10), (1, 'Repost', 10)),
+  segments as (
+    insert into segment values (1, 'sound', 0, 10, null, null), (1, 'picture', 0, 10, null, null),
+      (2, 'sound', 0, 10, 1, 0), (2, 'picture', 0, 10, 1, 0))
+  insert into run values (1, 'sound', 0, 10, 1, 0), (1, 'picture', 0, 10, 1, 0),
+    (2, 'sound', 0, 10, 2, 0), (2, 'picture', 0, 10, 2, 0)
+  """
+
+test "a trail that doesn't lead to its origin isn't shown" {
+  sim.allow_panics(1)
+  test_db.run(main, database.Migrations.steps, inserts: [runs_at_odds_with_segments], () => {
+    expect trail_of(2, :sound, 0).status() == 500
+  })
+}
+
 // ## Credits
 
 data CreditLine is json.Json { creator_name: Text, picture_ms: Int, sound_ms: Int }

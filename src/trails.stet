@@ -31,6 +31,10 @@ fn show_trail(_: Anyone, edit tx: Tx, id: Int, wanted: Wanted) -> Trail {
   origin = find_origin(edit tx, id, wanted)
   steps = follow_excerpts(edit tx, id, wanted)
   is_complete = steps.last() == origin
+  if not is_complete and steps.size < wanted.limit {
+    panic("a moment's segments lead to the origin that its run has")
+  }
+
   Trail { origin, steps, is_complete }
 }
 
