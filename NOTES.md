@@ -6,6 +6,9 @@
 - **Can permission be given back?** The spec doesn't say so, so a withdrawal is final.
 - **What happens to a published clip that a withdrawal reaches?** Here it keeps its record, its trail and its credits. Cutting the video is the moderators' job.
 - **Does a clip ever have to be erased, or its title corrected?** The spec doesn't say so, and the database refuses both, even from an operator. Allowing either takes a migration that drops a rule.
+- **How much may one account store?** The spec gives no limit. Here its large clips may add 500,000 rows an hour, which is about 100 MB, and its ordinary ones nearly as many. Nothing limits its total.
+- **Should withdrawals have a rate limit of their own?** Here they share one with clips, so a creator who has just tried 2,000 clips may have to wait up to an hour to withdraw.
+- **Should every clip be possible to repost whole?** Here a track of over 10,000 runs can be published, but its repost gets `too_fragmented`.
 
 ## Rules that must always hold
 1. Every millisecond of my clip's sound, and of its picture, traces to exactly one original: the one that it really came from.

@@ -57,7 +57,7 @@ Times are whole milliseconds, and a span includes its start but not its end. A `
 | `POST /clips/:id/withdrawals` | Its creator | Withdraws what's original in a passage of one track. `borrowed` lists the rest, which stays |
 | `GET /withdrawals` | Moderators | The withdrawals, newest first |
 | `GET /withdrawals/:id/affected` | Moderators | Every span that must go, in the clip itself and in each descendant |
-| `GET /healthz` | Anyone | Whether the server is ready |
+| `GET /healthz` | Anyone | Whether the server is ready. It doesn't ask the database |
 
 - A list has up to 1,000 `items`, or `?limit=` of them. If it has a `next`, pass that as `?after=` for more.
 - A trail has up to 1,000 steps, or `?limit=` of them. If `is_complete` is false, the rest is the trail of its last step.
@@ -67,12 +67,12 @@ Times are whole milliseconds, and a span includes its start but not its end. A `
 **Limits.** A clip lasts up to an hour. A track has up to 1,000 segments, and its excerpts hold up to 10,000 pieces of original material. A track takes 200 withdrawals, and after that can still be withdrawn whole. An account may try 2,000 clips and withdrawals an hour on each copy of the server. A clip is large if its segments and its runs (the stretches that `origins` lists) number over 200, and an account's large clips may have 500,000 of those an hour, which is 20 of the largest. Remixes can go any number of generations deep.
 
 ## What's proved, and what's tested
-The numbers are those of the rules in NOTES.md. A proof knows which statements are sent, but not what their SQL does, so each says where it stops.
+The numbers are those of the rules in NOTES.md. A proof knows which statements are sent, but not what their SQL does, so each says where it stops. None says that a valid request is accepted, which is only tested.
 
 **Proved:**
 - **Origins (1).** Given the footage that was found for each excerpt, the runs that are sent to be saved leave no gap or overlap, and give each millisecond the origin of the moment that it shows. Finding that footage is only tested.
 - **Spans (3).** Given a run and a withdrawn passage of its origin, the marked span is exactly the milliseconds that play the passage. A run ends only where its origin jumps. Finding the runs that a withdrawal reaches is only tested.
-- **Reuse (4).** Only publishing saves runs, and it succeeds only if it then takes the lock, looks for withdrawn material in that clip, and finds none. No route saves a withdrawal without taking the lock in the same transaction. That the search misses nothing, and that the lock makes them take turns, are only tested.
+- **Reuse (4).** Only publishing saves runs, and it succeeds only if it then takes the lock, looks for withdrawn material in that clip, and finds none. No route saves a withdrawal without taking the lock in the same transaction. That the search misses nothing, and that the two functions which take the lock really make them take turns, are only tested.
 - **Who withdraws (5).** No route saves a withdrawal unless the same transaction has loaded that clip and found the caller to be its creator. The passage that it's told to save is the one that was asked for. Signing in, and the SQL that loads the clip and saves the passage, are only tested.
 - **Timelines (6).** Publishing succeeds only if both tracks were sent to be saved and traced, as they were registered, under the id in the reply. A row that records a segment reads back as that segment.
 
