@@ -103,7 +103,7 @@ fn Overlap.affected(self) -> Affected {
 }
 
 // Fails if the clip, which this transaction has just added, holds any withdrawn material. It asks
-// what moderators ask, so the two can't disagree.
+// what the clip's own list asks. The model's test holds both to the moderators' list.
 pub fn check_clear(edit tx: Tx, clip_id: Int) {
   // It looks only once it has the lock, and passes only if it finds nothing.
   claim before Tx.one<Overlap>(_, _) { withdrawals.hold_off_withdrawals returned _ }
