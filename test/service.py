@@ -21,7 +21,8 @@ class Server:
     def __init__(self, port):
         self.port = port
 
-    def call(self, method, path, body=None, token=None, key=None):
+    def exchange(self, method, path, body=None, token=None, key=None):
+        """Returns the reply's status, body and headers."""
         headers = {"content-type": "application/json"}
         if token:
             headers["authorization"] = f"Bearer {token}"
@@ -30,7 +31,10 @@ class Server:
         with contextlib.closing(http.client.HTTPConnection("127.0.0.1", self.port, 60)) as link:
             link.request(method, path, None if body is None else json.dumps(body), headers)
             reply = link.getresponse()
-            return reply.status, json.load(reply)
+            return reply.status, json.load(reply), reply.headers
+
+    def call(self, method, path, body=None, token=None, key=None):
+        return self.exchange(method, path, body, token, key)[:2]
 
     def get(self, path):
         status, reply = self.call("GET", path, token=ADMIN_TOKEN)
