@@ -8,6 +8,7 @@ import system
 import server/config
 import server/db { Db, Tx }
 import server/http
+import server/rate
 import ./access { Role }
 import ./accounts
 import ./affected
@@ -32,6 +33,15 @@ claim before withdrawals.save(_, _, _, _) inside db.change { withdrawals.hold_of
 // Nobody withdraws from a clip that isn't theirs.
 claim before withdrawals.save(_, clip_id, _, _) inside db.change {
   clips.get_own(_, _, clip_id) returned _
+}
+
+// On its way in, a clip or a withdrawal uses up no count but that of its own kind.
+claim before publishing.publish(_, _, _) inside http.run_route {
+  every rate.enforce(limit, _, _) returned _ { limit.name == "clips" }
+}
+
+claim before withdrawals.withdraw(_, _, _, _) inside http.run_route {
+  every rate.enforce(limit, _, _) returned _ { limit.name == "withdrawals" }
 }
 
 fn add_routes(edit router: http.Router<Text>) {

@@ -812,6 +812,93 @@ test "what's kept for a retry is small, however long the receipt is" {
   })
 }
 
+// ## Hourly limits
+
+type Kind = clip | withdrawal
+
+// What a try is like. Whatever becomes of it, it counts.
+type Way = valid | with_key | malformed | past_end | on_others_clip | on_no_clip
+
+// Each account has a song, whose id is 1 or 2.
+fn send_try(creator: TestClient, song: Int, kind: Kind, way: Way, at: Int) -> Reply {
+  (client, clip_id, start_ms) = match way {
+    :valid | :malformed => (creator, song, at)
+    :with_key => (creator.with_header("idempotency-key", kind.name), song, 0)
+    :past_end => (creator, song, 10_000)
+    :on_others_clip => (creator, 3 - song, at)
+    :on_no_clip => (creator, 1_000_000, at)
+  }
+
+  match kind {
+    :clip if way == :malformed => client.post("/clips", "")
+    :clip => post_clip(client, [original(1)], [excerpt(clip_id, start_ms, start_ms + 1)])
+    :withdrawal if way == :malformed => client.post("/clips/{clip_id}/withdrawals", "")
+    :withdrawal => withdraw(client, clip_id, :sound, start_ms, start_ms + 1)
+  }
+}
+
+fn count_withdrawals() -> Int { test_db.rows("select id from withdrawal").size }
+
+// Sends a batch of tries all at once. Returns how many got past the hourly limit.
+fn count_let_in(size: Int, send: concurrent fn(Int) -> Reply) -> Int {
+  replies = tasks.map_index(size, send)
+  for reply in replies {
+    expect reply.status() < 500
+    if reply.status() == 429 {
+      expect refusal(reply) == "429 too_many"
+      expect reply.header("retry-after").to_int() is some(1..=3600)
+    }
+  }
+
+  replies.count(reply => reply.status() != 429)
+}
+
+test "a try is let in unless its own account has had 2,000 of its own kind" (seed: u64) {
+  set_time_limit(10m)
+  with_server(() => {
+    creators = [add_account("ann"), admin()]
+    songs = creators.map(creator => publish(creator, [original(10_000)]))
+    var left = Map<(Int, Kind), Int>(), rng = random.new(seed)
+    for who in 0..2 {
+      left[(who, :clip)] = 1999
+      left[(who, :withdrawal)] = 2000
+    }
+
+    while left.any((_, count) => count > 0) {
+      (who, kind) = (rng.below(2), Kind.all[rng.below(2)])
+      (way, at) = (Way.all[rng.below(Way.all.size)], rng.below(9000))
+
+      // Malformed ones are the cheapest, so they do most of the spending.
+      size = 1 + rng.below(if way == :malformed { 400 } else { 4 })
+      let_in = count_let_in(size, i => send_try(creators[who], songs[who], kind, way, at + i))
+      expect let_in == min(size, left[(who, kind)])
+      left[(who, kind)] -= let_in
+    }
+
+    // Now every try is refused, and saves nothing. An hour later, each is let in again.
+    saved = (count_clips(), count_withdrawals())
+    for who in 0..2 {
+      for kind in Kind.all {
+        expect count_let_in(
+          Way.all.size,
+          i => send_try(creators[who], songs[who], kind, Way.all[i], 9900),
+        ) == 0
+      }
+    }
+
+    expect (count_clips(), count_withdrawals()) == saved
+    wait(1h)
+    for who in 0..2 {
+      for kind in Kind.all {
+        expect count_let_in(
+          Way.all.size,
+          i => send_try(creators[who], songs[who], kind, Way.all[i], 9900),
+        ) == Way.all.size
+      }
+    }
+  })
+}
+
 // ## Every route
 
 fn set_up_creator(name: Str) -> Customer {
