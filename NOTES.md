@@ -7,7 +7,6 @@
 - **What happens to a published clip that a withdrawal reaches?** Here it keeps its record, its trail and its credits. Cutting the video is the moderators' job.
 - **Does a clip ever have to be erased, or its title corrected?** The spec doesn't say so, and the database refuses both, even from an operator. Allowing either takes a migration that drops a rule.
 - **How much may one account store?** The spec gives no limit. Here its large clips may add 500,000 rows an hour, which is about 100 MB, and its ordinary ones nearly as many. Nothing limits its total.
-- **Should withdrawals have a rate limit of their own?** Here they share one with clips, so a creator who has just tried 2,000 clips may have to wait up to an hour to withdraw.
 - **Should every clip be possible to repost whole?** Here a track of over 10,000 runs can be published, but its repost gets `too_fragmented`.
 
 ## Rules that must always hold
@@ -18,6 +17,8 @@
 5. Nobody but me can withdraw what I made.
 6. A clip is published whole or not at all, and its timeline never changes afterward.
 7. No clip or withdrawal is ever changed or removed.
+8. However much I have published, or tried to, I can still withdraw my work at once.
+9. Nothing that another account sends uses up my clips or my withdrawals.
 
 ## Other rules
 - An excerpt comes from the same track of its source, and plays forward at its own speed.

@@ -64,7 +64,7 @@ Times are whole milliseconds, and a span includes its start but not its end. A `
 - Send an `Idempotency-Key` header with a clip or a withdrawal to make a retry safe. For a day, a retry of one that was saved gets the first reply, even if the clip's material has since been withdrawn. The same key on another request gets 409 `key_reused`.
 - A refusal has an `error` to read, and these have a `code` too: 403 `not_your_clip`; 409 `withdrawn`, `already_withdrawn` or `too_many_withdrawals`; 422 `tracks_differ`, `too_long`, `unknown_source`, `past_end`, `too_fragmented` or `not_original`; 429 `too_many` or `too_many_large_clips`.
 
-**Limits.** A clip lasts up to an hour. A track has up to 1,000 segments, and its excerpts hold up to 10,000 pieces of original material. A track takes 200 withdrawals, and after that can still be withdrawn whole. An account may try 2,000 clips and withdrawals an hour on each copy of the server. A clip is large if its segments and its runs (the stretches that `origins` lists) number over 200, and an account's large clips may have 500,000 of those an hour, which is 20 of the largest. Remixes can go any number of generations deep.
+**Limits.** A clip lasts up to an hour. A track has up to 1,000 segments, and its excerpts hold up to 10,000 pieces of original material. A track takes 200 withdrawals, and after that can still be withdrawn whole. An account may try 2,000 clips an hour, and apart from those 2,000 withdrawals, on each copy of the server. Refused tries and retries count too. A try over its limit gets 429 `too_many` with `Retry-After`, and saves nothing. A clip is large if its segments and its runs (the stretches that `origins` lists) number over 200, and an account's large clips may have 500,000 of those an hour, which is 20 of the largest. Remixes can go any number of generations deep.
 
 ## What's proved, and what's tested
 The numbers are those of the rules in NOTES.md. A proof knows which statements are sent, but not what their SQL does, so each says where it stops. None says that a valid request is accepted, which is only tested.

@@ -23,17 +23,32 @@ pub type Admin = Staff<Text>
 pub type Moderator = verbs.HasRole<Text, 1>
 expect Int(Role.moderator) == 1
 
-// Anyone with an account, whatever its role. The rate counts requests, whatever their size.
-pub check Creator { pub readonly account: auth.Owner }
+// Anyone with an account may publish and withdraw, whatever its role. Each has its own caller, with
+// its own count, so that publishing never holds up a withdrawal. A rate counts requests, whatever
+// their size or outcome.
+pub check Publisher { pub readonly account: auth.Owner }
 
-const writes_per_creator = rate.Rate { name: "writes", n: 2000, per: 1h }
+const clips_per_account = rate.Rate { name: "clips", n: 2000, per: 1h }
 
-pub Creator is verbs.Caller<Text> {
+pub Publisher is verbs.Caller<Text> {
   checks = []
-  fn enter(by: SignedIn<Text>, _: http.Request) { rate.enforce(writes_per_creator, by.id) }
+  fn enter(by: SignedIn<Text>, _: http.Request) { rate.enforce(clips_per_account, by.id) }
 
-  fn admit(take by: SignedIn<Text>, _: (), edit _: verbs.NoDatabase) -> Creator {
-    Creator { account: by.owner() }
+  fn admit(take by: SignedIn<Text>, _: (), edit _: verbs.NoDatabase) -> Publisher {
+    Publisher { account: by.owner() }
+  }
+}
+
+pub check Withdrawer { pub readonly account: auth.Owner }
+
+const withdrawals_per_account = rate.Rate { name: "withdrawals", n: 2000, per: 1h }
+
+pub Withdrawer is verbs.Caller<Text> {
+  checks = []
+  fn enter(by: SignedIn<Text>, _: http.Request) { rate.enforce(withdrawals_per_account, by.id) }
+
+  fn admit(take by: SignedIn<Text>, _: (), edit _: verbs.NoDatabase) -> Withdrawer {
+    Withdrawer { account: by.owner() }
   }
 }
 
@@ -85,7 +100,7 @@ Clips is tables.OfMember {
 
 pub fn clips() -> sql.Rows<Clips> { Clips.whole().shared().read_only() }
 
-pub fn own_clips(creator: Creator) -> sql.Writable<Clips> { Clips.writable(creator.account) }
+pub fn own_clips(creator: Publisher) -> sql.Writable<Clips> { Clips.writable(creator.account) }
 
 pub type LargeClips {}
 
@@ -94,7 +109,7 @@ LargeClips is tables.OfMember {
   member_column = "creator_id"
 }
 
-pub fn own_large_clips(creator: Creator) -> sql.Writable<LargeClips> {
+pub fn own_large_clips(creator: Publisher) -> sql.Writable<LargeClips> {
   LargeClips.writable(creator.account)
 }
 

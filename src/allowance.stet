@@ -3,7 +3,7 @@
 import error
 import server/db { Tx }
 import server/row
-import ./access { Creator }
+import ./access { Publisher }
 
 // A clip with no more segments and runs than this isn't counted, and is never refused.
 const max_ordinary_rows = 200
@@ -13,7 +13,7 @@ const rows_per_hour = 500_000
 
 // Counts a new clip's segments and runs, or fails with 429. Clips that are on their way together
 // don't see each other, so they can go over. With a lock, they'd each wait on a shared connection.
-pub fn spend(edit tx: Tx, creator: Creator, row_count: Int) {
+pub fn spend(edit tx: Tx, creator: Publisher, row_count: Int) {
   if row_count <= max_ordinary_rows { return }
 
   large_clips = access.own_large_clips(creator)

@@ -6,7 +6,7 @@ import sql { Row }
 import server/db { Tx }
 import server/http { Anyone }
 import server/verbs { Verbs }
-import ./access { Creator }
+import ./access { Withdrawer }
 import ./spans { Length }
 import ./timelines { Segment }
 
@@ -31,7 +31,7 @@ pub fn get(edit tx: Tx, id: Int) -> Clip {
 }
 
 // Clips are public, so someone else's gets 403 and not 404.
-pub fn get_own(edit tx: Tx, creator: Creator, id: Int) -> Clip {
+pub fn get_own(edit tx: Tx, creator: Withdrawer, id: Int) -> Clip {
   // It gives the caller their own clip, and never anyone else's.
   claim succeeds == (last get(_, id) returned saved and "{saved.creator_id}" == creator.account.id)
 

@@ -44,6 +44,10 @@ claim before withdrawals.withdraw(_, _, _, _) inside http.run_route {
   every rate.enforce(limit, _, _) returned _ { limit.name == "withdrawals" }
 }
 
+// No other module's routes take the callers that spend those counts.
+claim never uses access.Publisher.enter except [publishing.add_routes]
+claim never uses access.Withdrawer.enter except [withdrawals.add_routes]
+
 fn add_routes(edit router: http.Router<Text>) {
   accounts.add_routes(edit router)
   clips.add_routes(edit router)

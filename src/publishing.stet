@@ -6,7 +6,7 @@ import server/db { Tx }
 import server/http { Created }
 import server/row
 import server/verbs { Verbs }
-import ./access { Creator }
+import ./access { Publisher }
 import ./affected
 import ./allowance
 import ./clips
@@ -30,7 +30,7 @@ fn NewClip.timeline(self, track: Track) -> read Timeline {
   }
 }
 
-fn publish(creator: Creator, edit tx: Tx, new: NewClip) -> Created<Published> {
+fn publish(creator: Publisher, edit tx: Tx, new: NewClip) -> Created<Published> {
   // Both tracks are saved and traced as they were sent, under the id in the reply.
   claim if succeeds {
     timelines.save(_, result.value.id, :sound, new.sound) returned _

@@ -11,7 +11,7 @@ import server/http { Created }
 import server/owned
 import server/row
 import server/verbs { Verbs }
-import ./access { Creator, Moderator }
+import ./access { Moderator, Withdrawer }
 import ./clips { Clip }
 import ./lineage { Run }
 import ./origins
@@ -42,7 +42,7 @@ pub data Withdrawal is Json, Row {
 data Receipt is Json { withdrawal: format.Flat<Withdrawal>, borrowed: List<Run> }
 
 fn withdraw(
-  creator: Creator,
+  creator: Withdrawer,
   edit tx: Tx,
   id: Int,
   new: NewWithdrawal,
@@ -73,7 +73,7 @@ fn withdraw(
 }
 
 // Withdrawals and runs never change, so a retry gets the same receipt.
-fn show_receipt(_: Creator, edit tx: Tx, withdrawal_id: Int) -> Created<Receipt>? {
+fn show_receipt(_: Withdrawer, edit tx: Tx, withdrawal_id: Int) -> Created<Receipt>? {
   withdrawal = row.required(tx.find<Withdrawal>(access.withdrawals(), withdrawal_id))
   span = Span { start_ms: withdrawal.start_ms, end_ms: withdrawal.end_ms }
   runs = origins.within(edit tx, withdrawal.clip_id, withdrawal.track, span)
