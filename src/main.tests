@@ -899,6 +899,36 @@ test "a try is let in unless its own account has had 2,000 of its own kind" (see
   })
 }
 
+// ## Clips that are still on their way
+
+// Withdraws from a song while other requests wait for a slow database. Returns how long that took,
+// which is 0.4 s if there are none.
+fn time_withdrawal_during(creator: TestClient, song: Int, flood: concurrent fn()) -> Duration {
+  set_peer("sql", :slow(20ms))
+  (_, taken) = tasks.all(flood, () => {
+    wait(500ms)
+    start = Clock.now()
+    expect withdraw(creator, song, :sound, 0, 1).status() == 201
+    Clock.now() - start
+  })
+
+  taken
+}
+
+test "a withdrawal doesn't wait behind its creator's 300 clips, and they're all published" {
+  set_time_limit(2m)
+  with_server(() => {
+    ann = add_account("ann")
+    song = publish(ann, [original(10)])
+    taken = time_withdrawal_during(ann, song, () => {
+      _ = tasks.map_index(300, _ => publish(ann, [original(10)]))
+    })
+
+    expect taken < 1s
+    expect count_clips() == 301
+  })
+}
+
 // ## Every route
 
 fn set_up_creator(name: Str) -> Customer {
