@@ -929,6 +929,24 @@ test "a withdrawal doesn't wait behind its creator's 300 clips, and they're all 
   })
 }
 
+// That's up to twice as many clips as the server runs at once. A withdrawal may wait for one to end
+// at its sign-in, its change, the lock and its receipt, and each clip takes under 0.4 s.
+test "a withdrawal is prompt, whatever clips its creator has on their way" (seed: u64) {
+  set_time_limit(5m)
+  with_server(() => {
+    var rng = random.new(seed)
+    creator = if rng.below(2) == 0 { add_account("ann") } else { admin() }
+    song = publish(creator, [original(10_000)])
+    _ = publish(add_account("bo"), [original(10_000)])
+    ways = List.filled_by(1 + rng.below(1024), _ => Way.all[rng.below(Way.all.size)])
+    taken = time_withdrawal_during(creator, song, () => {
+      _ = tasks.map(ways, way => send_try(creator, song, :clip, way, 0))
+    })
+
+    expect taken < 2s
+  })
+}
+
 // ## Every route
 
 fn set_up_creator(name: Str) -> Customer {
