@@ -33,4 +33,5 @@
 - A refused clip is told of one withdrawn span. The affected spans of its sources show the rest.
 - The admin can do all that a moderator can. Neither can withdraw for a creator, though the admin issues every account's token, and so has to be trusted.
 - Large clips that are on their way at the same time aren't counted against each other, so together they can go over the hour's allowance.
+- On a busy server, a withdrawal goes ahead of its creator's clips that are still waiting, so one of those may then be refused for reusing it.
 - Clip ids rise, but may skip numbers.

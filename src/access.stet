@@ -57,8 +57,17 @@ const admin_id: Str = "1"
 
 data TokenOwner is Row { id: Int, role: Role }
 
-// The admin's token is a setting. Every other is stored, as its hash.
+// A busy server has tenants take turns, and serves each one's requests in order. So an account's
+// withdrawals are a tenant of their own, or they'd wait behind all of its clips.
 pub fn sign_in(request: http.SignInRequest, admin_token: keys.Key) -> auth.SignIn<Text> {
+  caller = identify(request, admin_token)
+  if not request.without_body().path.ends_with("/withdrawals") { return caller }
+
+  caller.limit_by_tenant(id => "withdrawals of {id}")
+}
+
+// The admin's token is a setting. Every other is stored, as its hash.
+fn identify(request: http.SignInRequest, admin_token: keys.Key) -> auth.SignIn<Text> {
   proof = auth.verify_key("ADMIN_TOKEN", request.bearer(), admin_token) catch e {
     return auth.key_unavailable(e)
   }
