@@ -4,6 +4,7 @@
 import json { Json }
 import keys
 import sql { Row }
+import system
 import server/auth
 import server/http { SignedIn, Staff }
 import server/rate
@@ -23,12 +24,20 @@ pub type Admin = Staff<Text>
 pub type Moderator = verbs.HasRole<Text, 1>
 expect Int(Role.moderator) == 1
 
-// Anyone with an account may publish and withdraw, whatever its role. Each has its own caller, with
-// its own count, so that publishing never holds up a withdrawal. A rate counts requests, whatever
-// their size or outcome.
-pub check Publisher { pub readonly account: auth.Owner }
+// These count requests, whatever their size or outcome. Past `max_keys`, accounts would share their
+// counts. It needs no limit, since only the admin adds accounts.
+const clips_per_account = rate.Rate { name: "clips", n: 2000, per: 1h, max_keys: system.no_limit }
 
-const clips_per_account = rate.Rate { name: "clips", n: 2000, per: 1h }
+const withdrawals_per_account = rate.Rate {
+  name: "withdrawals",
+  n: 2000,
+  per: 1h,
+  max_keys: system.no_limit,
+}
+
+// Anyone with an account may publish and withdraw, whatever its role. Each has its own caller, with
+// its own count, so that publishing never holds up a withdrawal.
+pub check Publisher { pub readonly account: auth.Owner }
 
 pub Publisher is verbs.Caller<Text> {
   checks = []
@@ -40,8 +49,6 @@ pub Publisher is verbs.Caller<Text> {
 }
 
 pub check Withdrawer { pub readonly account: auth.Owner }
-
-const withdrawals_per_account = rate.Rate { name: "withdrawals", n: 2000, per: 1h }
 
 pub Withdrawer is verbs.Caller<Text> {
   checks = []
