@@ -64,7 +64,15 @@ Times are whole milliseconds, and a span includes its start but not its end. A `
 - Send an `Idempotency-Key` header with a clip or a withdrawal to make a retry safe. For a day, a retry of one that was saved gets the first reply, even if the clip's material has since been withdrawn. The same key on another request gets 409 `key_reused`.
 - A refusal has an `error` to read, and these have a `code` too: 403 `not_your_clip`; 409 `withdrawn`, `already_withdrawn` or `too_many_withdrawals`; 422 `tracks_differ`, `too_long`, `unknown_source`, `past_end`, `too_fragmented` or `not_original`; 429 `too_many` or `too_many_large_clips`.
 
-**Limits.** A clip lasts up to an hour. A track has up to 1,000 segments, and its excerpts hold up to 10,000 pieces of original material. A track takes 200 withdrawals, and after that can still be withdrawn whole. An account may try 2,000 clips an hour, and apart from those 2,000 withdrawals, on each copy of the server. Refused tries and retries count too. A try over its limit gets 429 `too_many` with `Retry-After`, and saves nothing. A clip is large if its segments and its runs (the stretches that `origins` lists) number over 200, and an account's large clips may have 500,000 of those an hour, which is 20 of the largest. Remixes can go any number of generations deep.
+## Limits
+- A clip lasts up to an hour. Remixes can go any number of generations deep.
+- A track has up to 1,000 segments, and its excerpts hold up to 10,000 pieces of original material. So a track of over 10,000 runs (the stretches that `origins` lists) may be published, but can't be reposted whole.
+- A track takes 200 withdrawals, and after that can still be withdrawn whole.
+- An account may try 2,000 clips an hour, and apart from those 2,000 withdrawals, on each copy of the server. Refused tries and retries count too. A try over its limit gets 429 `too_many` with `Retry-After`, and saves nothing. On a copy that has over a million tries of one kind in an hour, each may count for up to 7.5 minutes longer.
+- A clip is large if its segments and its runs number over 200. An account's large clips may have 500,000 of those an hour, which is 20 of the largest. An account has no total limit.
+- A withdrawal doesn't queue behind its creator's clips, but it does wait for clips that are already being saved, which is a few seconds if they're the largest. If several accounts together have over 500 requests on their way, every request waits longer, withdrawals included.
+- A write that's already on its way may finish just after its token is replaced.
+- A page of a withdrawal's spans takes longer the more its source has been reused.
 
 ## What's proved, and what's tested
 The numbers are those of the rules in NOTES.md. A proof knows which statements are sent, but not what their SQL does, so each says where it stops. None says that a valid request is accepted, which is only tested.
@@ -75,6 +83,7 @@ The numbers are those of the rules in NOTES.md. A proof knows which statements a
 - **Reuse (4).** Only publishing saves runs, and it succeeds only if it then takes the lock, looks for withdrawn material in that clip, and finds none. No route saves a withdrawal without taking the lock in the same transaction. That the search misses nothing, and that the two functions which take the lock really make them take turns, are only tested.
 - **Who withdraws (5).** No route saves a withdrawal unless the same transaction has loaded that clip and found the caller to be its creator. The passage that it's told to save is the one that was asked for. Signing in, and the SQL that loads the clip and saves the passage, are only tested.
 - **Timelines (6).** Publishing succeeds only if both tracks were sent to be saved and traced, as they were registered, under the id in the reply. A row that records a segment reads back as that segment.
+- **Hourly counts (8).** On its way to being published, a clip uses up no count but one of clips, and a withdrawal none but one of withdrawals. Whose count that is, its size, and what's used up by a request that's refused before its handler runs, are only tested.
 
 **Checked by the database at each commit,** whichever program writes:
 - A clip's segments cover each of its tracks exactly once, and so do its runs (1, 6). It doesn't check that the runs agree with the segments.
@@ -93,3 +102,5 @@ The numbers are those of the rules in NOTES.md. A proof knows which statements a
 - With an `Idempotency-Key`, a clip, a remix or a withdrawal is saved whole and once, through crashes, lost replies and retries that overlap.
 - The largest clips that the limits allow are published in about a second. With 200 withdrawals from their source, a page of their affected spans costs less than that, and so does the wait that their check causes another's withdrawal.
 - An account's large clips stop at its allowance, even across two copies of the server.
+- Each account gets exactly 2,000 tries of each kind, whatever becomes of them, and whatever else it or another account sends (8, 9). The counts stay apart for 200,000 accounts.
+- A withdrawal is prompt with up to 1,024 of its creator's clips on their way (8).
