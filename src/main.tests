@@ -814,6 +814,9 @@ test "what's kept for a retry is small, however long the receipt is" {
 
 // ## Hourly limits
 
+// A run of the tests that take this sends hundreds or thousands of requests, so a few will do.
+type FewSeeds = u64 where it < 16
+
 type Kind = clip | withdrawal
 
 // What a try is like. Whatever becomes of it, it counts.
@@ -853,7 +856,7 @@ fn count_let_in(size: Int, send: concurrent fn(Int) -> Reply) -> Int {
   replies.count(reply => reply.status() != 429)
 }
 
-test "a try is let in unless its own account has had 2,000 of its own kind" (seed: u64) {
+test "a try is let in unless its own account has had 2,000 of its own kind" (seed: FewSeeds) {
   set_time_limit(10m)
   with_server(() => {
     creators = [add_account("ann"), admin()]
@@ -931,7 +934,7 @@ test "a withdrawal doesn't wait behind its creator's 300 clips, and they're all 
 
 // That's up to twice as many clips as the server runs at once. A withdrawal may wait for one to end
 // at its sign-in, its change, the lock and its receipt, and each clip takes under 0.4 s.
-test "a withdrawal is prompt, whatever clips its creator has on their way" (seed: u64) {
+test "a withdrawal is prompt, whatever clips its creator has on their way" (seed: FewSeeds) {
   set_time_limit(5m)
   with_server(() => {
     var rng = random.new(seed)
