@@ -10,9 +10,11 @@ None.
 4. Once my withdrawal is accepted, nobody can publish a clip that reuses any of it, not even one that was already on its way.
 5. Nobody but me can withdraw what I made.
 6. A clip is published whole or not at all, and its timeline never changes afterward.
-7. No clip or withdrawal is ever changed or removed.
+7. No clip, withdrawal or removal is ever changed or erased.
 8. However much I have published, or tried to, I can still withdraw my work at once.
 9. Nothing that another account sends uses up my clips or my withdrawals.
+10. Every withdrawn millisecond of a clip is either outstanding or in exactly one removal, even when moderators work at once on different copies of the server. No other millisecond is in either.
+11. A clip is in the queue for exactly as long as it has something outstanding.
 
 ## Other rules
 - An excerpt comes from the same track of its source, and plays forward at its own speed.
@@ -33,4 +35,12 @@ None.
 - The admin can do all that a moderator can. Neither can withdraw for a creator, though the admin issues every account's token, and so has to be trusted.
 - Large clips that are on their way at the same time aren't counted against each other, so together they can go over the hour's allowance.
 - On a busy server, a withdrawal goes ahead of its creator's clips that are still waiting, so one of those may then be refused for reusing it.
+- The service takes a moderator's word that a span was muted or blanked.
+- A removal is saved whole or not at all. It's refused for `past_end` if any span earns that, then for `not_withdrawn`, and then for `already_removed`. The refusal's `field` names the first such span.
+- A removal counts for every withdrawal that reaches those milliseconds of that clip, later ones included, and for no other clip. It uses up no hourly count.
+- What was removed stays on the affected lists and in the credits, and still can't be reused.
+- A span that grows between two pages of a clip's outstanding list is listed again, whole.
+- A clip only ever moves back in the queue. So someone who follows `next` to the end misses no clip that's then waiting, but may meet one again.
+- A withdrawal's progress counts only its own spans, and material that plays twice counts twice.
+- A creator who asks for a withdrawal that doesn't exist gets 403, as for someone else's.
 - Clip ids rise, but may skip numbers.
