@@ -1,11 +1,13 @@
 // Who is calling, and which rows they may reach. A statement takes each table from one of these
 // functions, so a handler can't forget whose rows it may change.
 
+import error
 import json { Json }
 import keys
 import sql { Row }
 import system
 import server/auth
+import server/db { Tx }
 import server/http { SignedIn, Staff }
 import server/rate
 import server/tables
@@ -57,6 +59,30 @@ pub Withdrawer is verbs.Caller<Text> {
   fn admit(take by: SignedIn<Text>, _: (), edit _: verbs.NoDatabase) -> Withdrawer {
     Withdrawer { account: by.owner() }
   }
+}
+
+// A moderator, the admin, or the creator who made the withdrawal in the path.
+pub check WithdrawalReader { pub readonly withdrawal_id: Int }
+
+pub data OfWithdrawal { id: Int }
+
+pub WithdrawalReader is verbs.Caller<Text> {
+  checks = ["moderator or the withdrawal's creator"]
+  fn admit(take by: SignedIn<Text>, given: OfWithdrawal, edit tx: Tx) -> WithdrawalReader {
+    if by.role < Int(Role.moderator) and withdrawn_by(edit tx, given.id) != by.id {
+      fail error.forbidden("That's not a withdrawal of yours.")
+    }
+
+    WithdrawalReader { withdrawal_id: given.id }
+  }
+}
+
+// Only a clip's creator can withdraw from it.
+fn withdrawn_by(edit tx: Tx, withdrawal_id: Int) -> Text? {
+  tx.one<Text>("""
+    select clip.creator_id from {withdrawals()} join {clips()} on clip.id = withdrawal.clip_id
+    where withdrawal.id = {withdrawal_id}
+    """)
 }
 
 // The first migration adds this account, which is the only admin.

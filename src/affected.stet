@@ -10,7 +10,7 @@ import server/db { Page, Tx }
 import server/http { Anyone }
 import server/owned
 import server/verbs { Verbs }
-import ./access { Moderator }
+import ./access { WithdrawalReader }
 import ./clips
 import ./lineage { Run }
 import ./spans { Ms, Span, Track }
@@ -130,13 +130,11 @@ fn as_affected(page: Page<Overlap>) -> Page<Affected> {
   Page { items: page.items.map(overlap => overlap.affected()), next: page.next }
 }
 
-fn list_for_withdrawal(_: Moderator, edit tx: Tx, id: Int, paging: Paging) -> Page<Affected> {
-  withdrawal = error.found(tx.find<Withdrawal>(access.withdrawals(), id))
+fn list_for_withdrawal(reader: WithdrawalReader, edit tx: Tx, paging: Paging) -> Page<Affected> {
+  Withdrawal { id, clip_id, track, .. } = withdrawals.get(edit tx, reader)
 
   // The id implies the rest, but with it Postgres can read each page straight from run_by_origin.
-  rows = overlaps().where(
-    "withdrawal_id = {id} and origin_clip_id = {withdrawal.clip_id} and track = {withdrawal.track}"
-  )
+  rows = overlaps().where("withdrawal_id = {id} and origin_clip_id = {clip_id} and track = {track}")
   as_affected(tx.page<Overlap>(rows, "clip_id, start_ms", paging.page()))
 }
 

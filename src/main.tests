@@ -498,8 +498,31 @@ test "a withdrawal marks just its own material, in every descendant" {
       "{looped} sound 51-52 @400",
     ]
     expect affected_at(anonymous(), "/clips/{cut_around}").is_empty()
-    expect ann.get("/withdrawals/{id}/affected").status() == 403
+    expect bo.get("/withdrawals/{id}/affected").status() == 403
     expect mo.get("/withdrawals/99/affected").status() == 404
+  })
+}
+
+test "a withdrawal is read by moderators and its own creator, and by nobody else" {
+  with_server(() => {
+    (ann, bo, mo) = (add_account("ann"), add_account("bo"), add_account("mo", :moderator))
+    song = publish(ann, [original(1000)])
+    duet = publish(bo, [original(100), excerpt(song, 0, 100)])
+
+    // Neither withdrawal has its clip's id.
+    expect withdraw(bo, duet, :sound, 0, 10).int_at("id") == 1
+    expect withdraw(ann, song, :sound, 0, 10).int_at("id") == 2
+    for (client, statuses) in [
+      (ann, [403, 200, 403]),
+      (bo, [200, 403, 403]),
+      (mo, [200, 200, 404]),
+      (admin(), [200, 200, 404]),
+      (anonymous(), [401, 401, 401]),
+    ] {
+      expect [1, 2, 3].map(id => client.get("/withdrawals/{id}/affected").status()) == statuses
+    }
+
+    expect affected_at(ann, "/withdrawals/2") == affected_at(mo, "/withdrawals/2")
   })
 }
 
@@ -958,8 +981,8 @@ fn set_up_creator(name: Str) -> Customer {
   remix = publish(creator, [excerpt(song, 2, 8), original(2)])
   id = withdraw(creator, song, :sound, 3, 4).int_at("id")
   _ = trail_of(remix, :sound, 0)
-  _ = admin().get("/withdrawals/{id}/affected")
-  Customer { people: [creator], staff: [admin()], staff_only: ["/accounts/*", "/withdrawals/*"] }
+  _ = creator.get("/withdrawals/{id}/affected")
+  Customer { people: [creator], staff: [admin()], staff_only: ["/accounts/*", "/withdrawals"] }
 }
 
 // This finds each route by itself, including any that's added later.

@@ -11,7 +11,7 @@ import server/http { Created }
 import server/owned
 import server/row
 import server/verbs { Verbs }
-import ./access { Moderator, Withdrawer }
+import ./access { Moderator, WithdrawalReader, Withdrawer }
 import ./clips { Clip }
 import ./lineage { Run }
 import ./origins
@@ -109,6 +109,11 @@ fn check_quota(edit tx: Tx, clip: Clip, track: Track, span: Span) {
       code: "too_many_withdrawals",
     )
   }
+}
+
+// Fails with 404 if there's no such withdrawal.
+pub fn get(edit tx: Tx, reader: WithdrawalReader) -> Withdrawal {
+  error.found(tx.find<Withdrawal>(access.withdrawals(), reader.withdrawal_id))
 }
 
 fn list_withdrawals(_: Moderator, paging: owned.Wanted<1000>) -> Page<Withdrawal> {
