@@ -10,4 +10,5 @@ limits src/main.stet
   only src/timelines may use src/access.segments_to_add
   only src/origins may use src/access.runs_to_add
   only src/withdrawals may use src/access.withdrawals_to_add
+  only src/removals may use src/access.removals_to_add, src/access.removed_spans_to_add
   nobody may use db.unchecked

@@ -175,3 +175,19 @@ Withdrawals is tables.Shared { name = "withdrawal" }
 pub fn withdrawals() -> sql.Rows<Withdrawals> { Withdrawals.rows().read_only() }
 
 pub fn withdrawals_to_add() -> sql.Writable<Withdrawals, sql.Everyone> { Withdrawals.rows() }
+
+pub type Removals {}
+Removals is tables.Shared { name = "removal" }
+
+pub fn removals() -> sql.Rows<Removals> { Removals.rows().read_only() }
+
+pub fn removals_to_add(_: Moderator) -> sql.Writable<Removals, sql.Everyone> { Removals.rows() }
+
+pub type RemovedSpans {}
+RemovedSpans is tables.Shared { name = "removed_span" }
+
+pub fn removed_spans() -> sql.Rows<RemovedSpans> { RemovedSpans.rows().read_only() }
+
+pub fn removed_spans_to_add(_: Moderator) -> sql.Writable<RemovedSpans, sql.Everyone> {
+  RemovedSpans.rows()
+}

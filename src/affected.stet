@@ -13,7 +13,7 @@ import server/verbs { Verbs }
 import ./access { WithdrawalReader }
 import ./clips
 import ./lineage { Run }
-import ./spans { Ms, Span, Track }
+import ./spans { Ms, Span, Track, TrackSpan }
 import ./withdrawals { Withdrawal }
 
 pub fn add_routes(edit router: http.Router<Text>) {
@@ -167,4 +167,63 @@ fn list_for_clip(_: Anyone, edit tx: Tx, id: Int, paging: Paging) -> Page<Affect
     tx.page<Overlap>(rows, "start_ms, withdrawal_id", db.PageRequest { limit: wanted.limit })
   if page.next is not none { page.next = page.items[page.items.size - 1].cursor_text() }
   as_affected(page)
+}
+
+// ## Withdrawn material, whatever its withdrawal
+
+pub data Numbered is Row { span_index: Int, span: TrackSpan }
+
+// These spans as rows, each with its index in the list.
+pub fn numbered(spans: [TrackSpan]) -> sql.Rows<Numbered> {
+  tracks = spans.map(span => span.track)
+  (starts, ends) = (spans.map(span => span.start_ms), spans.map(span => span.end_ms))
+  """
+    select position - 1 as span_index, track, start_ms, end_ms
+    from unnest({tracks}::text[], {starts}::bigint[], {ends}::bigint[])
+      with ordinality as span (track, start_ms, end_ms, position)
+    """
+}
+
+// The part of a run that's within the span at `span_index`. It plays the range `passage` of its
+// origin, `shift` ms later than the origin does. `withdrawn` is the ranges withdrawn from that
+// origin.
+data Piece is Row { span_index: Int, shift: Int, passage: Text, withdrawn: Text }
+
+// Each span is one range of the runs' key, and each origin's withdrawals are merged once.
+fn pieces(clip_id: Int, spans: [TrackSpan]) -> sql.Rows<Piece> {
+  """
+    select piece.*, withdrawn.passages as withdrawn
+    from (
+      select span.track, run.origin_clip_id, array_agg(span_index) as indexes,
+        array_agg(run.shift) as shifts,
+        array_agg(int8range(
+          greatest(run.start_ms, span.start_ms) - run.shift,
+          least(run.end_ms, span.end_ms) - run.shift)) as passages
+      from {numbered(spans)} span
+      cross join lateral (
+        select run.*, run.start_ms - run.origin_start_ms as shift from {access.runs()}
+        where run.clip_id = {clip_id} and run.track = span.track and run.start_ms < span.end_ms
+          and run.start_ms >= (
+            select max(run.start_ms) from {access.runs()}
+            where run.clip_id = {clip_id} and run.track = span.track
+              and run.start_ms <= span.start_ms)
+        order by run.start_ms) run
+      group by span.track, run.origin_clip_id) origin
+    cross join lateral (
+      select coalesce(range_agg(int8range(withdrawal.start_ms, withdrawal.end_ms)), int8multirange())
+        as passages
+      from {access.withdrawals()}
+      where withdrawal.clip_id = origin.origin_clip_id and withdrawal.track = origin.track) withdrawn
+    cross join lateral unnest(origin.indexes, origin.shifts, origin.passages)
+      as piece (span_index, shift, passage)
+    """
+}
+
+// Returns the index of the first span that has a millisecond which holds no withdrawn material.
+// The spans have to lie within the clip.
+pub fn first_not_withdrawn(edit tx: Tx, clip_id: Int, spans: [TrackSpan]) -> Int? {
+  tx.one<Int>("""
+    select span_index from {pieces(clip_id, spans)} piece where not withdrawn @> passage
+    order by span_index limit 1
+    """)
 }

@@ -136,5 +136,38 @@ pub Migrations is db.Schema {
         create index large_clip_by_creator on large_clip (creator_id, published_at)
         """,
     ).ignorable(),
+    // The exclusions say that no millisecond is in two removals. GiST can compare ranges with no
+    // extension, so a clip's id is written as one.
+    db.step(
+      "create_removal",
+      """
+        create table removal (
+          id bigserial primary key,
+          clip_id bigint not null references clip,
+          moderator_id bigint not null references account,
+          removed_at timestamptz not null,
+          unique (id, clip_id));
+        create table removed_span (
+          removal_id bigint not null,
+          clip_id bigint not null,
+          track text not null check (track in ('sound', 'picture')),
+          start_ms bigint not null,
+          end_ms bigint not null,
+          primary key (clip_id, track, start_ms),
+          foreign key (removal_id, clip_id) references removal (id, clip_id),
+          check (0 <= start_ms and start_ms < end_ms),
+          constraint sound_is_removed_once exclude using gist (
+            int8range(clip_id, clip_id, '[]') with &&, int8range(start_ms, end_ms) with &&)
+            where (track = 'sound'),
+          constraint picture_is_removed_once exclude using gist (
+            int8range(clip_id, clip_id, '[]') with &&, int8range(start_ms, end_ms) with &&)
+            where (track = 'picture'));
+        create index removed_span_as_listed on removed_span (clip_id, (track = 'picture'), start_ms)
+        """,
+    ).ignorable(),
+    db_rules.on_update("removal_never_changes", "removal", "false").ignorable(),
+    db_rules.on_delete("removal_is_kept", "removal", "false").ignorable(),
+    db_rules.on_update("removed_span_never_changes", "removed_span", "false").ignorable(),
+    db_rules.on_delete("removed_span_is_kept", "removed_span", "false").ignorable(),
   ]
 }

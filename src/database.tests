@@ -122,3 +122,32 @@ test "a clip can't excerpt itself, or have its origin in a newer clip or elsewhe
   expect commit(["insert into run values (1, 'sound', 5, 6, {origin_clip_id}, {origin_start_ms})"])
     .contains("origin_is_older_or_here")
 }
+
+// ## Removals
+
+// Records a removal of this span from clip 1.
+fn add_removal(track: Track, start: Int, end: Int) -> Text {
+  commit([
+    "insert into removal (clip_id, moderator_id, removed_at) values (1, 1, now())",
+    "insert into removed_span select max(id), 1, {track}, {start}, {end} from removal",
+  ])
+}
+
+test "no millisecond is in two removals" {
+  add_song()
+  for track in Track.all {
+    expect add_removal(track, 92, 95) == "saved"
+    expect add_removal(track, 94, 96).contains("{track}_is_removed_once")
+    expect add_removal(track, 90, 100).contains("{track}_is_removed_once")
+    expect add_removal(track, 95, 96) == "saved"
+  }
+}
+
+test "a removal is final" {
+  add_song()
+  expect add_removal(:sound, 90, 100) == "saved"
+  expect commit(["update removal set removed_at = now()"]).contains("removal_never_changes")
+  expect commit(["update removed_span set end_ms = 99"]).contains("removed_span_never_changes")
+  expect commit(["delete from removed_span"]).contains("removed_span_is_kept")
+  expect commit(["delete from removed_span", "delete from removal"]).contains("_is_kept")
+}

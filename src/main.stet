@@ -17,6 +17,7 @@ import ./credits
 import ./database
 import ./origins
 import ./publishing
+import ./removals
 import ./trails
 import ./withdrawals
 
@@ -57,6 +58,7 @@ fn add_routes(edit router: http.Router<Text>) {
   credits.add_routes(edit router)
   withdrawals.add_routes(edit router)
   affected.add_routes(edit router)
+  removals.add_routes(edit router)
   router.health("/healthz", () => true)
 }
 

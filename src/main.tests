@@ -1,4 +1,5 @@
 // These tests run the real server beside an empty database, on a simulated network and clock.
+import format
 import json
 import keys { FakeKeys }
 import random
@@ -11,7 +12,7 @@ import server/request_search
 import server/scenarios { Reply, TestClient, anonymous, as_user, set_peer, wait }
 import server/test_db
 import ./lineage { Run }
-import ./spans { Ms, Track, max_clip_ms }
+import ./spans { Ms, Track, TrackSpan, max_clip_ms }
 import ./timelines { Excerpt, Original, Segment }
 
 with scenarios
@@ -973,6 +974,135 @@ test "a withdrawal is prompt, whatever clips its creator has on their way" (seed
   })
 }
 
+// ## Removals
+
+fn sound_at(start_ms: Int, end_ms: Int) -> TrackSpan {
+  TrackSpan { track: :sound, start_ms, end_ms }
+}
+
+fn picture_at(start_ms: Int, end_ms: Int) -> TrackSpan {
+  TrackSpan { track: :picture, start_ms, end_ms }
+}
+
+fn remove(moderator: TestClient, clip_id: Int, spans: [TrackSpan]) -> Reply {
+  moderator.post("/clips/{clip_id}/removals", json.object().put("spans", spans).finish())
+}
+
+data RemovedSpan is json.Json { span: format.Flat<TrackSpan>, removal_id: Int, moderator_id: Int }
+
+fn removals_of(clip_id: Int) -> List<RemovedSpan> {
+  all_items<RemovedSpan>(admin(), "/clips/{clip_id}/removals?limit=2")
+}
+
+fn removed_from(clip_id: Int) -> List<TrackSpan> {
+  removals_of(clip_id).map(removed => removed.span.value)
+}
+
+// Returns a remix of 100 ms. On both tracks, it holds withdrawn material from 20 to 80.
+fn add_affected_clip() -> Int {
+  ann = add_account("ann")
+  song = publish(ann, [original(1000)])
+  remix = publish(ann, [original(10), excerpt(song, 490, 530), excerpt(song, 500, 550)])
+  for track in Track.all { expect withdraw(ann, song, track, 500, 530).status() == 201 }
+
+  remix
+}
+
+test "a removal's spans are listed as they were sent, sound first, with who removed them" {
+  with_server(() => {
+    (mo, remix) = (add_account("mo", :moderator), add_affected_clip())
+    first = remove(mo, remix, [picture_at(20, 80), sound_at(60, 80), sound_at(40, 60)])
+    expect first.status() == 201
+    expect first.int_at("clip_id") == remix and first.int_at("moderator_id") == 2
+
+    second = remove(admin(), remix, [sound_at(20, 40)])
+    expect removed_from(remix)
+      == [sound_at(20, 40), sound_at(40, 60), sound_at(60, 80), picture_at(20, 80)]
+    by_mo = (first.int_at("id"), 2)
+    expect removals_of(remix).map(removed => (removed.removal_id, removed.moderator_id))
+      == [(second.int_at("id"), 1), by_mo, by_mo, by_mo]
+    expect mo.get("/clips/{remix}/removals").json_at("items.1.removed_at")
+      == first.json_at("removed_at")
+    expect removed_from(1).is_empty()
+  })
+}
+
+test "a removal is refused whole, for the first reason that any of its spans gives" {
+  with_server(() => {
+    remix = add_affected_clip()
+    expect remove(admin(), remix, [sound_at(30, 40)]).status() == 201
+
+    fine = picture_at(30, 40)
+    cases: List<(List<TrackSpan>, Text)> = [
+      ([fine, sound_at(39, 41), sound_at(0, 1), sound_at(99, 101)], "422 past_end spans[3].end_ms"),
+      ([sound_at(20, Int.max_value())], "422 past_end spans[0].end_ms"),
+      ([fine, sound_at(39, 41), sound_at(79, 81)], "422 not_withdrawn spans[2]"),
+      ([sound_at(19, 31)], "422 not_withdrawn spans[0]"),
+      ([sound_at(99, 100)], "422 not_withdrawn spans[0]"),
+      ([fine, sound_at(39, 41)], "409 already_removed spans[1]"),
+      ([sound_at(29, 31)], "409 already_removed spans[0]"),
+      ([sound_at(33, 34)], "409 already_removed spans[0]"),
+      ([sound_at(20, 80)], "409 already_removed spans[0]"),
+    ]
+
+    for (spans, reason) in cases {
+      reply = remove(admin(), remix, spans)
+      expect "{refusal(reply)} {reply.text_at("field")}" == reason
+    }
+
+    expect removed_from(remix) == [sound_at(30, 40)]
+  })
+}
+
+test "a removal has 1 to 1,000 spans, which may touch but not overlap" {
+  with_server(() => {
+    ann = add_account("ann")
+    song = publish(ann, [original(2000)])
+    _ = withdraw(ann, song, :sound, 0, 2000)
+    slivers = List.filled_by(1001, at => sound_at(at, at + 1))
+    expect remove(admin(), song, slivers).status() == 400
+    expect remove(admin(), song, []).status() == 400
+    expect remove(admin(), song, [sound_at(9, 20), picture_at(0, 1), sound_at(0, 10)]).status()
+      == 400
+    expect remove(admin(), song, [sound_at(0, 1), sound_at(0, 1)]).status() == 400
+    for (start, end) in [(5, 5), (6, 5), (-1, 5)] {
+      body = "\{\"spans\":[\{\"track\":\"sound\",\"start_ms\":{start},\"end_ms\":{end}}]}"
+      expect admin().post("/clips/{song}/removals", body).status() == 400
+    }
+
+    expect remove(admin(), song, slivers[1..]).status() == 201
+  })
+}
+
+test "of removals that share a millisecond and are sent at once, one is saved" {
+  with_server(() => {
+    remix = add_affected_clip()
+    moderators = [add_account("mo", :moderator), add_account("ny", :moderator), admin()]
+    set_peer("sql", :slow(10ms))
+    replies = tasks.map_index(3, i => {
+      remove(moderators[i], remix, [picture_at(20 + i, 21 + i), sound_at(20 + i, 23 + i)])
+    })
+
+    expect replies.filter(reply => reply.status() != 201).map(reply => refusal(reply))
+      == ["409 already_removed", "409 already_removed"]
+    expect removed_from(remix).size == 2
+  })
+}
+
+// This runs many times, with a different crash or lost reply each time.
+test "a retry records a removal once, and whole" {
+  set_time_limit(5m)
+  with_server(() => {
+    remix = add_affected_clip()
+    spans = [sound_at(20, 80), picture_at(30, 40)]
+    first = simulate(() => remove(with_key(admin()), remix, spans))
+    again = remove(with_key(admin()), remix, spans)
+    if first.end is :status(201) { expect again.body == first.body }
+
+    expect again.status() == 201 and removed_from(remix) == spans
+  })
+}
+
 // ## Every route
 
 fn set_up_creator(name: Str) -> Customer {
@@ -982,7 +1112,12 @@ fn set_up_creator(name: Str) -> Customer {
   id = withdraw(creator, song, :sound, 3, 4).int_at("id")
   _ = trail_of(remix, :sound, 0)
   _ = creator.get("/withdrawals/{id}/affected")
-  Customer { people: [creator], staff: [admin()], staff_only: ["/accounts/*", "/withdrawals"] }
+  _ = remove(admin(), remix, [sound_at(1, 2)])
+  Customer {
+    people: [creator],
+    staff: [admin()],
+    staff_only: ["/accounts/*", "/withdrawals", "/clips/:id/removals"],
+  }
 }
 
 // This finds each route by itself, including any that's added later.

@@ -19,3 +19,14 @@ pub data Span { start_ms: Ms, end_ms: Ms } where start_ms < end_ms
 pub fn Span.length(self) -> Length { @end_ms - @start_ms }
 
 pub spec fn Span.has(self, at: Int) -> Bool { @start_ms <= at < @end_ms }
+
+// A span of one track. Its end has no limit, so that any past a clip's end gets the same refusal.
+pub data TrackSpan { track: Track, start_ms: Int, end_ms: Int }
+  where 0 <= start_ms < end_ms, "must start at 0 or later, and end after it starts"
+
+pub TrackSpan is Json
+pub TrackSpan is Row
+
+pub fn TrackSpan.overlaps(self, other: TrackSpan) -> Bool {
+  @track == other.track and @start_ms < other.end_ms and other.start_ms < @end_ms
+}

@@ -1,0 +1,114 @@
+// A moderator mutes or blanks withdrawn spans of a clip elsewhere, and records it here.
+import error
+import format
+import json { Json }
+import sql { Row }
+import server/db { Page, Tx }
+import server/http { Created }
+import server/owned
+import server/row
+import server/verbs { Verbs }
+import ./access { Moderator }
+import ./affected
+import ./clips { Clip }
+import ./spans { TrackSpan }
+
+pub fn add_routes(edit router: http.Router<Text>) {
+  router.with(
+    http.Options { max_body: 1 << 20 },
+    group => group.change("POST /clips/:id/removals", remove),
+  )
+  router.query("GET /clips/:id/removals", list_removed)
+}
+
+type Spans = List<TrackSpan>
+  where 1 <= it.size <= 1000, "must have 1 to 1000 spans",
+    are_apart(it), "must not overlap each other"
+
+fn are_apart(spans: [TrackSpan]) -> Bool {
+  for index, span in spans {
+    if spans[..index].any(earlier => earlier.overlaps(span)) { return false }
+  }
+
+  true
+}
+
+data NewRemoval is Json { spans: Spans }
+data Removal is Json, Row { id: Int, clip_id: Int, moderator_id: Int, removed_at: Moment }
+
+fn remove(moderator: Moderator, edit tx: Tx, id: Int, new: NewRemoval) -> Created<Removal> {
+  check_within(clips.get(edit tx, id), new.spans)
+  check_withdrawn(edit tx, id, new.spans)
+  hold_off_removals(edit tx, id)
+  check_not_removed(edit tx, id, new.spans)
+  Created(save(edit tx, moderator, id, new.spans))
+}
+
+fn check_within(clip: Clip, spans: Spans) {
+  index = spans.find_where(span => span.end_ms > clip.duration_ms) else return
+  fail clips.past_end("spans[{index}].end_ms", clip.duration_ms)
+}
+
+// This needs no lock, since what's withdrawn stays withdrawn.
+fn check_withdrawn(edit tx: Tx, clip_id: Int, spans: Spans) {
+  index = affected.first_not_withdrawn(edit tx, clip_id, spans) else return
+  refusal = error.new(422, "Some of that span holds no withdrawn material.", code: "not_withdrawn")
+  fail error.with_field(refusal, "spans[{index}]")
+}
+
+// A clip's removals take turns. Nothing else takes this lock, so no withdrawal waits for it.
+fn hold_off_removals(edit tx: Tx, clip_id: Int) {
+  tx.execute(
+    "select pg_advisory_xact_lock(hashtextextended(current_schema() || '.removal', {clip_id}))"
+  )
+}
+
+// Removed spans never overlap, so of those that start before a span's end, the last ends latest.
+fn check_not_removed(edit tx: Tx, clip_id: Int, spans: Spans) {
+  index = tx.one<Int>("""
+    select span_index from {affected.numbered(spans)} span
+    where span.start_ms < (
+      select removed_span.end_ms from {access.removed_spans()}
+      where removed_span.clip_id = {clip_id} and removed_span.track = span.track
+        and removed_span.start_ms < span.end_ms
+      order by removed_span.start_ms desc limit 1)
+    order by span_index limit 1
+    """)
+    else return
+
+  refusal = error.conflict("Some of that span is removed already.", code: "already_removed")
+  fail error.with_field(refusal, "spans[{index}]")
+}
+
+data SpanRow is Row { removal_id: Int, clip_id: Int, span: TrackSpan }
+
+// It's dated once it has been checked. A withdrawal may have come since the transaction's now().
+fn save(edit tx: Tx, moderator: Moderator, clip_id: Int, spans: Spans) -> Removal {
+  removal = row.required(tx.execute_one<Removal>("""
+    insert into {access.removals_to_add(moderator)} (clip_id, moderator_id, removed_at)
+    values ({clip_id}, {moderator.caller.id}::text::bigint, clock_timestamp()) returning *
+    """))
+  rows = spans.map(span => SpanRow { removal_id: removal.id, clip_id, span })
+  _ = tx.insert_all(access.removed_spans_to_add(moderator), rows)
+  removal
+}
+
+data Removed is Row {
+  span: format.Flat<TrackSpan>,
+  removal_id: Int,
+  moderator_id: Int,
+  removed_at: Moment,
+  is_picture: Bool = false,  // This sorts sound first.
+}
+
+Removed is Json { skip is_picture }
+
+fn list_removed(_: Moderator, edit tx: Tx, id: Int, paging: owned.Wanted<1000>) -> Page<Removed> {
+  clip = clips.get(edit tx, id)
+  rows: sql.Rows<Removed> = """
+    select removed_span.*, moderator_id, removed_at, track = 'picture' as is_picture
+    from {access.removed_spans()} join {access.removals()} on removal.id = removed_span.removal_id
+    where removed_span.clip_id = {clip.id}
+    """
+  tx.page<Removed>(rows, "is_picture, start_ms", paging.page())
+}
