@@ -227,3 +227,14 @@ pub fn first_not_withdrawn(edit tx: Tx, clip_id: Int, spans: [TrackSpan]) -> Int
     order by span_index limit 1
     """)
 }
+
+pub data Part is Row { start_ms: Ms, end_ms: Ms }
+
+// The parts of a span that hold withdrawn material. They may touch, but they don't overlap.
+pub fn withdrawn_parts(clip_id: Int, span: TrackSpan) -> sql.Rows<Part> {
+  """
+    select lower(part) + shift as start_ms, upper(part) + shift as end_ms
+    from {pieces(clip_id, [span])} piece
+    cross join lateral unnest(withdrawn * multirange(passage)) part
+    """
+}

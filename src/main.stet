@@ -16,6 +16,7 @@ import ./clips
 import ./credits
 import ./database
 import ./origins
+import ./outstanding
 import ./publishing
 import ./removals
 import ./trails
@@ -59,6 +60,7 @@ fn add_routes(edit router: http.Router<Text>) {
   withdrawals.add_routes(edit router)
   affected.add_routes(edit router)
   removals.add_routes(edit router)
+  outstanding.add_routes(edit router)
   router.health("/healthz", () => true)
 }
 

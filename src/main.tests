@@ -1103,6 +1103,62 @@ test "a retry records a removal once, and whole" {
   })
 }
 
+// ## What's outstanding
+
+fn outstanding_in(clip_id: Int, limit: Int = 2) -> List<TrackSpan> {
+  all_items<TrackSpan>(admin(), "/clips/{clip_id}/outstanding?limit={limit}")
+}
+
+test "outstanding spans are joined, however long, and are the same at every page size" {
+  set_time_limit(2m)
+  with_server(() => {
+    ann = add_account("ann")
+    (song, encore) = (publish(ann, [original(200_000)]), publish(ann, [original(200_000)]))
+    remix = publish(ann, [excerpt(song, 0, 130_000), excerpt(encore, 0, 170_000)])
+    for (start, end) in [(10, 70_000), (50_000, 100_000), (100_000, 200_000)] {
+      expect withdraw(ann, song, :sound, start, end).status() == 201
+    }
+
+    // These end and start just where a minute of the remix does.
+    for (start, end) in [(0, 50_000), (50_001, 50_002), (110_000, 200_000)] {
+      expect withdraw(ann, encore, :sound, start, end).status() == 201
+    }
+
+    expect withdraw(ann, song, :picture, 0, 200_000).status() == 201
+    expect remove(admin(), remix, [picture_at(1, 125_000), sound_at(20, 30)]).status() == 201
+    for limit in 1..=7 {
+      expect outstanding_in(remix, limit) == [
+        sound_at(10, 20),
+        sound_at(30, 180_000),
+        sound_at(180_001, 180_002),
+        sound_at(240_000, 300_000),
+        picture_at(0, 1),
+        picture_at(125_000, 130_000),
+      ]
+    }
+
+    expect outstanding_in(song) == [sound_at(10, 200_000), picture_at(0, 200_000)]
+    for after in ["x", "sound", "sound-", "sound--1", "smell-1", "sound-99999999999999999999"] {
+      expect admin().get("/clips/{remix}/outstanding?after={after}").status() == 400
+    }
+  })
+}
+
+test "a span that grows between two pages is listed whole" {
+  with_server(() => {
+    ann = add_account("ann")
+    song = publish(ann, [original(300_000)])
+    for (start, end) in [(0, 5), (10, 150_000), (200_000, 250_000)] {
+      expect withdraw(ann, song, :sound, start, end).status() == 201
+    }
+
+    next = admin().get("/clips/{song}/outstanding?limit=2").text_at("next")
+    expect withdraw(ann, song, :sound, 150_000, 200_000).status() == 201
+    expect admin().get("/clips/{song}/outstanding?after={next}").json_at("items")
+      == json.encode([sound_at(10, 250_000)])
+  })
+}
+
 // ## Every route
 
 fn set_up_creator(name: Str) -> Customer {
@@ -1116,7 +1172,7 @@ fn set_up_creator(name: Str) -> Customer {
   Customer {
     people: [creator],
     staff: [admin()],
-    staff_only: ["/accounts/*", "/withdrawals", "/clips/:id/removals"],
+    staff_only: ["/accounts/*", "/withdrawals", "/clips/:id/removals", "/clips/:id/outstanding"],
   }
 }
 
