@@ -11,4 +11,5 @@ limits src/main.stet
   only src/origins may use src/access.runs_to_add
   only src/withdrawals may use src/access.withdrawals_to_add
   only src/removals may use src/access.removals_to_add, src/access.removed_spans_to_add
+  only src/holdings may use src/access.holdings_to_refresh
   nobody may use db.unchecked

@@ -191,3 +191,10 @@ pub fn removed_spans() -> sql.Rows<RemovedSpans> { RemovedSpans.rows().read_only
 pub fn removed_spans_to_add(_: Moderator) -> sql.Writable<RemovedSpans, sql.Everyone> {
   RemovedSpans.rows()
 }
+
+pub type Holdings {}
+Holdings is tables.Shared { name = "holding" }
+
+pub fn holdings() -> sql.Rows<Holdings> { Holdings.rows().read_only() }
+
+pub fn holdings_to_refresh() -> sql.Writable<Holdings, sql.Everyone> { Holdings.rows() }

@@ -169,5 +169,43 @@ pub Migrations is db.Schema {
     db_rules.on_delete("removal_is_kept", "removal", "false").ignorable(),
     db_rules.on_update("removed_span_never_changes", "removed_span", "false").ignorable(),
     db_rules.on_delete("removed_span_is_kept", "removed_span", "false").ignorable(),
+    // holdings.stet says what these are. A trigger adds them, so that no clip is left without,
+    // even one that's published by a copy of an earlier build.
+    db.step(
+      "create_holding",
+      """
+        create table holding (
+          clip_id bigint not null,
+          track text not null check (track in ('sound', 'picture')),
+          origin_clip_id bigint not null,
+          played int8range[] not null,
+          remaining int8range[],
+          primary key (clip_id, track, origin_clip_id));
+        create index holding_by_origin on holding (origin_clip_id, track);
+        create function add_holdings() returns trigger language plpgsql as $$
+          begin
+            insert into holding (clip_id, track, origin_clip_id, played)
+            select clip_id, track, origin_clip_id,
+              array_agg(int8range(origin_start_ms, origin_start_ms + (end_ms - start_ms)))
+            from new_run group by clip_id, track, origin_clip_id
+            on conflict (clip_id, track, origin_clip_id)
+              do update set played = holding.played || excluded.played;
+            return null;
+          end $$;
+        create trigger add_holdings after insert on run referencing new table as new_run
+          for each statement execute function add_holdings()
+        """,
+    ).ignorable(),
+    // In a step of its own, this doesn't hold up the copies that are still serving.
+    db.step(
+      "fill_holding",
+      """
+        insert into holding (clip_id, track, origin_clip_id, played)
+        select clip_id, track, origin_clip_id,
+          array_agg(int8range(origin_start_ms, origin_start_ms + (end_ms - start_ms)))
+        from run group by clip_id, track, origin_clip_id
+        on conflict do nothing
+        """,
+    ).ignorable(),
   ]
 }

@@ -17,6 +17,7 @@ import ./credits
 import ./database
 import ./origins
 import ./outstanding
+import ./progress
 import ./publishing
 import ./removals
 import ./trails
@@ -61,6 +62,7 @@ fn add_routes(edit router: http.Router<Text>) {
   affected.add_routes(edit router)
   removals.add_routes(edit router)
   outstanding.add_routes(edit router)
+  progress.add_routes(edit router)
   router.health("/healthz", () => true)
 }
 

@@ -520,6 +520,7 @@ test "a withdrawal is read by moderators and its own creator, and by nobody else
       (admin(), [200, 200, 404]),
       (anonymous(), [401, 401, 401]),
     ] {
+      expect [1, 2, 3].map(id => client.get("/withdrawals/{id}").status()) == statuses
       expect [1, 2, 3].map(id => client.get("/withdrawals/{id}/affected").status()) == statuses
     }
 
@@ -1100,6 +1101,7 @@ test "a retry records a removal once, and whole" {
     if first.end is :status(201) { expect again.body == first.body }
 
     expect again.status() == 201 and removed_from(remix) == spans
+    expect progress_of(1) == [2, 90, 1, 30] and progress_of(2) == [2, 90, 2, 80]
   })
 }
 
@@ -1156,6 +1158,58 @@ test "a span that grows between two pages is listed whole" {
     expect withdraw(ann, song, :sound, 150_000, 200_000).status() == 201
     expect admin().get("/clips/{song}/outstanding?after={next}").json_at("items")
       == json.encode([sound_at(10, 250_000)])
+  })
+}
+
+// ## A withdrawal's progress
+
+fn progress_of(withdrawal_id: Int) -> List<Int> {
+  reply = admin().get("/withdrawals/{withdrawal_id}")
+  ["clips_affected", "affected_ms", "clips_outstanding", "outstanding_ms"][..].map(
+    field => reply.int_at(field)
+  )
+}
+
+test "progress counts material each time it plays, and a removal counts for later withdrawals" {
+  with_server(() => {
+    ann = add_account("ann")
+    song = publish(ann, [original(1000)])
+    looped = publish(ann, List.filled(3, excerpt(song, 100, 200)))
+    _ = publish(ann, [excerpt(song, 0, 150)])
+    first = withdraw(ann, song, :sound, 150, 250).int_at("id")
+    expect progress_of(first) == [2, 250, 2, 250]
+
+    listed = admin().get("/withdrawals").json_at("items.0")
+    expect ann.get("/withdrawals/{first}").body.starts_with(listed.trim_suffix("}"))
+
+    expect remove(admin(), looped, [sound_at(50, 100), sound_at(160, 170)]).status() == 201
+    expect progress_of(first) == [2, 250, 2, 190]
+    expect remove(admin(), song, [sound_at(150, 250)]).status() == 201
+    expect progress_of(first) == [2, 250, 1, 90]
+    expect progress_of(withdraw(ann, song, :sound, 160, 170).int_at("id")) == [2, 40, 1, 10]
+    expect progress_of(withdraw(ann, song, :picture, 160, 170).int_at("id")) == [2, 40, 2, 40]
+  })
+}
+
+// Clip 2 plays half of clip 1 twice, and some of that is withdrawn.
+const saved_before_removals: Sql = """
+  with clips as (
+    insert into clip (creator_id, title, duration_ms) values (1, 'Song', 10), (1, 'Loop', 10)),
+  segments as (
+    insert into segment values (1, 'sound', 0, 10, null, null), (1, 'picture', 0, 10, null, null),
+      (2, 'sound', 0, 5, 1, 5), (2, 'sound', 5, 10, 1, 5), (2, 'picture', 0, 10, null, null)),
+  runs as (
+    insert into run values (1, 'sound', 0, 10, 1, 0), (1, 'picture', 0, 10, 1, 0),
+      (2, 'sound', 0, 5, 1, 5), (2, 'sound', 5, 10, 1, 5), (2, 'picture', 0, 10, 2, 0))
+  insert into withdrawal (clip_id, track, start_ms, end_ms) values (1, 'sound', 4, 7)
+  """
+
+test "a withdrawal from before there were removals is outstanding, until it's dealt with" {
+  test_db.run(main, database.Migrations.steps[..20], inserts: [saved_before_removals], () => {
+    expect outstanding_in(2) == [sound_at(0, 2), sound_at(5, 7)]
+    expect progress_of(1) == [2, 7, 2, 7]
+    expect remove(admin(), 2, outstanding_in(2)).status() == 201
+    expect progress_of(1) == [2, 7, 1, 3]
   })
 }
 

@@ -11,6 +11,7 @@ import server/verbs { Verbs }
 import ./access { Moderator }
 import ./affected
 import ./clips { Clip }
+import ./holdings
 import ./spans { TrackSpan }
 
 pub fn add_routes(edit router: http.Router<Text>) {
@@ -90,6 +91,7 @@ fn save(edit tx: Tx, moderator: Moderator, clip_id: Int, spans: Spans) -> Remova
     """))
   rows = spans.map(span => SpanRow { removal_id: removal.id, clip_id, span })
   _ = tx.insert_all(access.removed_spans_to_add(moderator), rows)
+  holdings.refresh(edit tx, clip_id, spans.map(span => span.track))
   removal
 }
 

@@ -1,0 +1,50 @@
+// Tells a creator, or a moderator, how much of a withdrawal has been taken down.
+import format
+import json { Json }
+import sql { Row }
+import server/db { Tx }
+import server/http
+import server/row
+import server/verbs { Verbs }
+import ./access { WithdrawalReader }
+import ./withdrawals { Withdrawal }
+
+pub fn add_routes(edit router: http.Router<Text>) {
+  router.query("GET /withdrawals/:id", show_progress)
+}
+
+data Totals is Json, Row {
+  clips_affected: Int,
+  affected_ms: Int,
+  clips_outstanding: Int,
+  outstanding_ms: Int,
+}
+
+data Progress is Json { withdrawal: format.Flat<Withdrawal>, totals: format.Flat<Totals> }
+
+fn show_progress(reader: WithdrawalReader, edit tx: Tx) -> Progress {
+  withdrawal = withdrawals.get(edit tx, reader)
+  Withdrawal { clip_id, track, start_ms, end_ms, .. } = withdrawal
+
+  // A withdrawal is of one origin's track, so each clip has one holding of it. With `offset 0`,
+  // each sum is worked out once, and not wherever it's used.
+  totals = row.required(tx.one<Totals>("""
+    select count(*) as clips_affected, coalesce(sum(affected_ms), 0)::bigint as affected_ms,
+      count(*) filter (where outstanding_ms > 0) as clips_outstanding,
+      coalesce(sum(outstanding_ms), 0)::bigint as outstanding_ms
+    from (
+      select affected_ms, case when remaining is null then affected_ms else (
+        select sum(least(upper(passage), {end_ms}) - greatest(lower(passage), {start_ms}))
+        from (select unnest(reached.remaining) as passage) passages
+        where passage && int8range({start_ms}, {end_ms})) end as outstanding_ms
+      from (
+        select remaining, (
+          select sum(least(upper(passage), {end_ms}) - greatest(lower(passage), {start_ms}))
+          from (select unnest(holding.played) as passage) passages
+          where passage && int8range({start_ms}, {end_ms})) as affected_ms
+        from {access.holdings()} where origin_clip_id = {clip_id} and track = {track}
+        offset 0) reached
+      where affected_ms > 0 offset 0) by_clip
+    """))
+  Progress { withdrawal: format.Flat(withdrawal), totals: format.Flat(totals) }
+}
