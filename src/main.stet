@@ -19,6 +19,7 @@ import ./origins
 import ./outstanding
 import ./progress
 import ./publishing
+import ./queue
 import ./removals
 import ./trails
 import ./withdrawals
@@ -63,6 +64,7 @@ fn add_routes(edit router: http.Router<Text>) {
   removals.add_routes(edit router)
   outstanding.add_routes(edit router)
   progress.add_routes(edit router)
+  queue.add_routes(edit router)
   router.health("/healthz", () => true)
 }
 

@@ -196,8 +196,8 @@ test "large clips may use all of an hour's allowance, and ordinary ones don't ne
 // ## Origins
 
 // Follows `next` to the end of a list. The path has to have a query already.
-fn all_items<T: json.Json + Owned>(client: TestClient, path: Str) -> List<T> {
-  var items = List<T>(), after = ""
+fn all_items<T: json.Json + Owned>(client: TestClient, path: Str, from: Str = "") -> List<T> {
+  var items = List<T>(), after: Text = from
   loop {
     reply = client.get("{path}&after={after}")
     items.append(json.decode<List<T>>(reply.json_at("items")))
@@ -1207,9 +1207,172 @@ const saved_before_removals: Sql = """
 test "a withdrawal from before there were removals is outstanding, until it's dealt with" {
   test_db.run(main, database.Migrations.steps[..20], inserts: [saved_before_removals], () => {
     expect outstanding_in(2) == [sound_at(0, 2), sound_at(5, 7)]
-    expect progress_of(1) == [2, 7, 2, 7]
+    expect progress_of(1) == [2, 7, 2, 7] and whole_queue() == [(1, 1, 3, 0), (2, 1, 4, 0)]
     expect remove(admin(), 2, outstanding_in(2)).status() == 201
-    expect progress_of(1) == [2, 7, 1, 3]
+    expect progress_of(1) == [2, 7, 1, 3] and whole_queue() == [(1, 1, 3, 0)]
+  })
+}
+
+// ## The queue
+
+data QueueItem is json.Json { clip_id: Int, withdrawal_id: Int, sound_ms: Int, picture_ms: Int }
+
+// A clip, and then its withdrawal, its sound and its picture.
+type Queued = (Int, Int, Int, Int)
+
+fn QueueItem.queued(self) -> Queued { (@clip_id, @withdrawal_id, @sound_ms, @picture_ms) }
+
+fn whole_queue() -> List<Queued> {
+  all_items<QueueItem>(admin(), "/queue?limit=2").map(item => item.queued())
+}
+
+// Follows `next` to the end of the queue, a clip at a time.
+fn clips_after(first_page: Reply) -> List<Int> {
+  all_items<QueueItem>(admin(), "/queue?limit=1", first_page.text_at("next"))
+    .map(item => item.clip_id)
+}
+
+test "a moderator's round, from an empty queue to the admin's removal" {
+  set_time_limit(2m)
+  with_server(() => {
+    (ann, bo, cy) = (add_account("ann"), add_account("bo"), add_account("cy"))
+    (mo, ny) = (add_account("mo", :moderator), add_account("ny", :moderator))
+    (s, t) = (publish(ann, [original(20_000)]), publish(cy, [original(10_000)]))
+    d = post_clip(
+      bo,
+      [original(2000), excerpt(s, 5000, 15_000), excerpt(t, 0, 3000)],
+      [original(12_000), excerpt(s, 0, 3000)],
+    ).int_at("id")
+    e = post_clip(cy, [excerpt(d, 6000, 13_000)], [original(7000)]).int_at("id")
+
+    // Four withdrawals fill the queue.
+    expect mo.get("/queue").body == `{"items":[]}`
+    w1 = withdraw(ann, s, :sound, 8000, 12_000).int_at("id")
+    w2 = withdraw(ann, s, :sound, 10_000, 16_000).int_at("id")
+    w3 = withdraw(cy, t, :sound, 0, 500).int_at("id")
+    expect withdraw(ann, s, :picture, 1000, 2000).status() == 201
+    expect outstanding_in(d, 1) == [sound_at(5000, 12_500), picture_at(13_000, 14_000)]
+    expect mo.get("/clips/{d}/outstanding?limit=1").int_at("items.size") == 1
+    expect whole_queue()
+      == [(s, w1, 8000, 1000), (d, w1, 7500, 1000), (e, w1, 6500, 0), (t, w3, 500, 0)]
+    listed = mo.get("/queue")
+    expect listed.text_at("items.1.title") == "by bo" and listed.int_at("items.1.creator_id") == 3
+
+    // A removal moves a clip back.
+    expect remove(mo, d, [sound_at(5000, 9000)]).status() == 201
+    expect whole_queue()
+      == [(s, w1, 8000, 1000), (e, w1, 6500, 0), (d, w2, 3500, 1000), (t, w3, 500, 0)]
+    expect progress_of(w1) == [3, 11_000, 2, 7000] and progress_of(w2) == [3, 16_000, 3, 14_000]
+
+    // Those that are refused change nothing.
+    expect refusal(remove(mo, d, [sound_at(12_000, 12_501)])) == "422 not_withdrawn"
+    expect refusal(remove(mo, d, [picture_at(9000, 10_000)])) == "422 not_withdrawn"
+    expect refusal(remove(mo, d, [sound_at(8999, 10_000)])) == "409 already_removed"
+    expect refusal(remove(mo, d, [sound_at(4999, 6000)])) == "422 not_withdrawn"
+    expect refusal(remove(mo, d, [sound_at(9000, 10_000), picture_at(12_999, 14_000)]))
+      == "422 not_withdrawn"
+    expect refusal(remove(mo, d, [sound_at(0, 1000), sound_at(14_000, 15_001)])) == "422 past_end"
+    expect remove(mo, d, [sound_at(9000, 10_000), sound_at(9999, 11_000)]).status() == 400
+    expect remove(mo, d, []).status() == 400
+    no_length = `{"spans":[{"track":"sound","start_ms":9000,"end_ms":9000}]}`
+    expect mo.post("/clips/{d}/removals", no_length).status() == 400
+    expect outstanding_in(d) == [sound_at(9000, 12_500), picture_at(13_000, 14_000)]
+    expect removed_from(d) == [sound_at(5000, 9000)]
+
+    // Two moderators finish a clip at once. It leaves the queue, and is otherwise as it was.
+    (affected_before, credits_before) = (affected_at(mo, "/clips/{e}"), credits_of(e))
+    expect remove(mo, e, [sound_at(2000, 3000)]).status() == 201
+    expect outstanding_in(e) == [sound_at(0, 2000), sound_at(3000, 6500)]
+    replies = tasks.map([mo, ny], who => remove(who, e, [sound_at(3000, 6500), sound_at(0, 2000)]))
+    expect replies.filter(reply => reply.status() != 201).map(reply => refusal(reply))
+      == ["409 already_removed"]
+    expect whole_queue() == [(s, w1, 8000, 1000), (d, w2, 3500, 1000), (t, w3, 500, 0)]
+    expect removed_from(e) == [sound_at(0, 2000), sound_at(2000, 3000), sound_at(3000, 6500)]
+    ids = removals_of(e).map(removed => removed.removal_id)
+    expect ids[0] == ids[2] and ids[0] != ids[1]
+    expect affected_at(mo, "/clips/{e}") == affected_before and credits_of(e) == credits_before
+    expect refusal(post_clip(bo, [excerpt(e, 0, 1000)], [original(1000)])) == "409 withdrawn"
+
+    // A later withdrawal brings it back.
+    w5 = withdraw(cy, t, :sound, 0, 10_000).int_at("id")
+    expect outstanding_in(e) == [sound_at(6500, 7000)]
+    expect whole_queue()
+      == [(s, w1, 8000, 1000), (d, w2, 6000, 1000), (t, w3, 10_000, 0), (e, w5, 500, 0)]
+    expect progress_of(w5) == [3, 14_000, 3, 13_500]
+
+    // A list's items can be sent back as they are, and the next page doesn't lose its place.
+    first_page = mo.get("/queue?limit=1")
+    expect first_page.int_at("items.0.clip_id") == s
+    body = "\{\"spans\":{mo.get("/clips/{s}/outstanding").json_at("items")}}"
+    first = with_key(mo).post("/clips/{s}/removals", body)
+    again = with_key(mo).post("/clips/{s}/removals", body)
+    expect first.status() == 201 and again.status() == 201 and again.body == first.body
+    expect removed_from(s).size == 2
+    expect clips_after(first_page) == [d, t, e]
+    expect progress_of(w1) == [3, 11_000, 0, 0]
+
+    // Each route turns away the wrong callers.
+    for path in ["/withdrawals/{w1}", "/withdrawals/{w1}/affected"] {
+      expect [ann, bo, anonymous()].map(client => client.get(path).status()) == [200, 403, 401]
+    }
+
+    for path in ["/queue", "/clips/{s}/outstanding", "/clips/{s}/removals"] {
+      expect ann.get(path).status() == 403 and anonymous().get(path).status() == 401
+    }
+
+    for path in ["/withdrawals/99", "/clips/99/outstanding", "/clips/99/removals"] {
+      expect mo.get(path).status() == 404
+    }
+
+    all_of_t = [sound_at(0, 10_000)]
+    expect remove(ann, s, all_of_t).status() == 403
+    expect remove(anonymous(), t, all_of_t).status() == 401
+    expect remove(mo, 99, all_of_t).status() == 404
+    expect remove(admin(), t, all_of_t).status() == 201
+  })
+}
+
+test "moderators who remove different spans of a clip at once leave just the rest" {
+  with_server(() => {
+    remix = add_affected_clip()
+    set_peer("sql", :slow(10ms))
+    statuses = tasks.map_index(6, i => {
+      remove(admin(), remix, [sound_at(20 + 10 * i, 30 + 10 * i), picture_at(20 + i, 21 + i)])
+        .status()
+    })
+
+    expect statuses == List.filled(6, 201)
+    expect whole_queue() == [(1, 1, 30, 30), (remix, 2, 0, 54)]
+  })
+}
+
+// With this, a removal's commit waits while the test holds lock 99.
+const pausable_removals: Sql = """
+  create function pause() returns trigger language plpgsql as
+    'begin perform pg_advisory_xact_lock(99); return null; end';
+  create constraint trigger pause after insert on removal deferrable initially deferred
+    for each row execute function pause()
+  """
+
+test "a withdrawal doesn't wait for a clip's last removal, and keeps the clip in the queue" {
+  test_db.run(main, database.Migrations.steps, inserts: [pausable_removals], () => {
+    ann = add_account("ann")
+    song = publish(ann, [original(100)])
+    _ = withdraw(ann, song, :sound, 0, 50)
+    start = Clock.now()
+    (_, removal, receipt) = tasks.all(
+      () => pause_commits(2s),
+      () => {
+        wait(500ms)
+        remove(admin(), song, [sound_at(0, 50)])
+      },
+      () => {
+        wait(1s)
+        withdraw(ann, song, :sound, 40, 60)
+      },
+    )
+    expect removal.status() == 201 and time_at(receipt, "withdrawn_at") < start + 1500ms
+    expect whole_queue() == [(song, 2, 10, 0)] and progress_of(2) == [1, 20, 1, 10]
   })
 }
 
@@ -1226,7 +1389,9 @@ fn set_up_creator(name: Str) -> Customer {
   Customer {
     people: [creator],
     staff: [admin()],
-    staff_only: ["/accounts/*", "/withdrawals", "/clips/:id/removals", "/clips/:id/outstanding"],
+    staff_only: [
+      "/accounts/*", "/withdrawals", "/clips/:id/removals", "/clips/:id/outstanding", "/queue",
+    ],
   }
 }
 

@@ -1,0 +1,109 @@
+// The moderators' queue: each clip that has something outstanding, by its oldest such withdrawal.
+//
+// A clip only ever moves back, so paging misses none. A removal can only take withdrawals away from
+// it, and since withdrawals take turns, a new one has a higher id than any that has been seen.
+import format
+import json { Json }
+import sql { Row }
+import server/db { Page, Tx }
+import server/http
+import server/owned
+import server/verbs { Verbs }
+import ./access { Moderator }
+import ./spans { Ms }
+
+pub fn add_routes(edit router: http.Router<Text>) { router.query("GET /queue", list_queue) }
+
+data Place is Row { withdrawal_id: Int, clip_id: Int }
+
+// A clip that's in the queue has something outstanding, or nobody is shown it.
+data Summary is Json, Row {
+  clip_id: Int,
+  title: Text,
+  creator_id: Int,
+  sound_ms: Ms,
+  picture_ms: Ms,
+} where sound_ms > 0 or picture_ms > 0
+
+data Waiting is Json { clip: format.Flat<Summary>, withdrawal_id: Int }
+
+fn list_queue(_: Moderator, edit tx: Tx, paging: owned.Wanted<1000>) -> Page<Waiting> {
+  page = tx.page<Place>(places(), "withdrawal_id, clip_id", paging.page())
+  summaries = summarize(edit tx, page.items.map(place => place.clip_id))
+  items = page.items.map(place => Waiting {
+    clip: format.Flat(summaries[place.clip_id]),
+    withdrawal_id: place.withdrawal_id,
+  })
+
+  Page { items, next: page.next }
+}
+
+// A holding is compared with all of its origin's withdrawals at once, and only if any reaches it,
+// with each in turn. The slice and its `offset 0` unpack a long array once for all of those.
+fn places() -> sql.Rows<Place> {
+  """
+    select held.clip_id, min(oldest.id) as withdrawal_id
+    from (
+      select clip_id, track, range_agg(int8range(start_ms, end_ms)) as withdrawn,
+        array_agg(id order by id) as ids,
+        array_agg(int8range(start_ms, end_ms) order by id) as passages
+      from {access.withdrawals()} group by clip_id, track) origin
+    cross join lateral (
+      select holding.clip_id, (coalesce(holding.remaining, holding.played))[:] as passages
+      from {access.holdings()}
+      where holding.origin_clip_id = origin.clip_id and holding.track = origin.track
+      offset 0) held
+    cross join lateral (
+      select id from (select unnest(origin.ids) as id, unnest(origin.passages) as passage) in_turn
+      where origin.withdrawn && any(held.passages) and passage && any(held.passages)
+      limit 1) oldest
+    group by held.clip_id
+    """
+}
+
+// A clip's passages can meet millions of withdrawn stretches, so those aren't added one by one.
+// `totals` has how much of the origin is withdrawn up to the end of each. A passage holds what's
+// withdrawn before its end, less what's withdrawn before its start.
+fn summarize(edit tx: Tx, clip_ids: [Int]) -> Map<Int, Summary> {
+  summaries = tx.all<Summary>("""
+    select clip.id as clip_id, clip.title, clip.creator_id, by_clip.sound_ms, by_clip.picture_ms
+    from (
+      select held.clip_id,
+        coalesce(sum(held.ms) filter (where origin.track = 'sound'), 0)::bigint as sound_ms,
+        coalesce(sum(held.ms) filter (where origin.track = 'picture'), 0)::bigint as picture_ms
+      from (
+        select origin_clip_id, track, array_agg(clip_id) as clip_ids from {access.holdings()}
+        where clip_id = any({clip_ids}) group by origin_clip_id, track) origin
+      cross join lateral (
+        select array_agg(lower(stretch) order by stretch) as starts,
+          array_agg(upper(stretch) order by stretch) as ends,
+          array_agg(total order by stretch) as totals
+        from (
+          select stretch, sum(upper(stretch) - lower(stretch)) over (order by stretch)::bigint as total
+          from (
+            select unnest(range_agg(int8range(withdrawal.start_ms, withdrawal.end_ms))) as stretch
+            from {access.withdrawals()}
+            where withdrawal.clip_id = origin.origin_clip_id and withdrawal.track = origin.track
+            ) merged) running
+        having count(*) > 0) withdrawn
+      cross join lateral (
+        select holder.clip_id, (
+          select sum(
+            coalesce(withdrawn.totals[at_end] - greatest(withdrawn.ends[at_end] - upper(passage), 0), 0)
+            - coalesce(
+              withdrawn.totals[at_start] - greatest(withdrawn.ends[at_start] - lower(passage), 0), 0))
+          from (
+            select passage, width_bucket(lower(passage), withdrawn.starts) as at_start,
+              width_bucket(upper(passage), withdrawn.starts) as at_end
+            from (
+              select unnest(coalesce(holding.remaining, holding.played)) as passage
+              from {access.holdings()}
+              where holding.clip_id = holder.clip_id and holding.track = origin.track
+                and holding.origin_clip_id = origin.origin_clip_id) passages
+            offset 0) placed) as ms
+        from unnest(origin.clip_ids) as holder (clip_id) offset 0) held
+      group by held.clip_id) by_clip
+    join {access.clips()} on clip.id = by_clip.clip_id
+    """)
+  Map.of(summaries, summary => (summary.clip_id, summary))
+}
