@@ -1420,7 +1420,12 @@ data ModelClip { creator: Int, sound: List<Frame>, picture: List<Frame> }
 
 // `passage` is the clip, start and end that were asked for.
 data ModelWithdrawal { id: Int, track: Track, passage: (Int, Int, Int), originals: Set<(Int, Int)> }
-data Model { clips: Map<Int, ModelClip> = Map(), withdrawals: List<ModelWithdrawal> = [] }
+
+data Model {
+  clips: Map<Int, ModelClip> = Map(),
+  withdrawals: List<ModelWithdrawal> = [],
+  removed: List<(Int, TrackSpan)> = [],  // Each span that was removed, with its clip.
+}
 
 // Oldest account first, which isn't the order of their names.
 const model_creators: List<Text> = ["bo", "cy", "ann"]
@@ -1628,6 +1633,175 @@ test "the server agrees with a model that keeps every millisecond" (seed: u64) {
       }
     }
 
+    model.expect_affected()
+  })
+}
+
+// ## The model's removals
+
+fn Model.is_reached(self, withdrawal: ModelWithdrawal, id: Int, track: Track, at: Int) -> Bool {
+  withdrawal.track == track and withdrawal.originals.has(original_of(@clips[id].frames(track)[at]))
+}
+
+fn Model.is_withdrawn(self, id: Int, track: Track, at: Int) -> Bool {
+  @withdrawals.any(withdrawal => @is_reached(withdrawal, id, track, at))
+}
+
+fn Model.is_removed(self, id: Int, track: Track, at: Int) -> Bool {
+  @removed.any(((clip_id, span)) => {
+    clip_id == id and span.track == track and span.start_ms <= at < span.end_ms
+  })
+}
+
+fn times_in(start: Int, end: Int) -> List<Int> { List.filled_by(end - start, i => start + i) }
+
+fn Model.outstanding(self, id: Int) -> List<TrackSpan> {
+  var found = List<TrackSpan>()
+  for track in [Track.sound, :picture] {
+    for at in 0..@clips[id].sound.size {
+      if not @is_withdrawn(id, track, at) or @is_removed(id, track, at) { continue }
+
+      if found.last() is some(last) and last.track == track and last.end_ms == at {
+        found[found.size - 1].end_ms = at + 1
+      } else {
+        found.push(TrackSpan { track, start_ms: at, end_ms: at + 1 })
+      }
+    }
+  }
+
+  found
+}
+
+// Returns how many milliseconds of a clip the withdrawal reaches, and how many of those are left.
+fn Model.tally(self, withdrawal: ModelWithdrawal, id: Int) -> (Int, Int) {
+  track = withdrawal.track
+  reached = times_in(0, @clips[id].sound.size).filter(at => @is_reached(withdrawal, id, track, at))
+  (reached.size, reached.count(at => not @is_removed(id, track, at)))
+}
+
+fn time_on(track: Track, spans: [TrackSpan]) -> Int {
+  spans.filter(span => span.track == track).sum(span => span.end_ms - span.start_ms)
+}
+
+fn Model.queue(self) -> List<Queued> {
+  var waiting = List<Queued>()
+  for id, _ in @clips {
+    oldest = @withdrawals.first_where(withdrawal => @tally(withdrawal, id).1 > 0) else continue
+    spans = @outstanding(id)
+    waiting.push((id, oldest.id, time_on(:sound, spans), time_on(:picture, spans)))
+  }
+
+  waiting.sorted_by(item => (item.1, item.0))
+}
+
+// The status that a removal should get, with any code.
+fn Model.verdict(self, id: Int, spans: [TrackSpan]) -> Str {
+  times = spans.flat_map(span => times_in(span.start_ms, span.end_ms).map(at => (span.track, at)))
+  if times.is_empty() or Set.of(times).size < times.size { return "400" }
+  if times.any(((_, at)) => at >= @clips[id].sound.size) { return "422 past_end" }
+  if times.any(((track, at)) => not @is_withdrawn(id, track, at)) { return "422 not_withdrawn" }
+  if times.any(((track, at)) => @is_removed(id, track, at)) { return "409 already_removed" }
+  "201"
+}
+
+fn draw_within(edit rng: random.Rng, span: TrackSpan) -> TrackSpan {
+  start_ms = span.start_ms + rng.below(span.end_ms - span.start_ms)
+  TrackSpan { ..span, start_ms, end_ms: start_ms + 1 + rng.below(span.end_ms - start_ms) }
+}
+
+// It takes all or part of what's outstanding, and sometimes adds a span that may be wrong.
+fn Model.try_removing(edit self, edit rng: random.Rng) {
+  waiting = @queue().map(item => item.0)
+  ids = if waiting.is_empty() or rng.below(5) == 0 { @clips.keys() } else { waiting }
+  id = ids[rng.below(ids.size)]
+  var spans = List<TrackSpan>()
+  for span in @outstanding(id) {
+    match rng.below(4) {
+      0 => {}
+      1 => spans.push(span)
+      else => spans.push(draw_within(edit rng, span))
+    }
+  }
+
+  if rng.below(3) == 0 {
+    end_ms = @clips[id].sound.size + 1
+    near = [sound_at(0, end_ms), picture_at(0, end_ms)][..]
+      + @removed.filter(removed => removed.0 == id).map(removed => removed.1)
+    around = near[rng.below(near.size)]
+    spans.push(draw_within(edit rng, around))
+  }
+
+  rng.shuffle(edit spans)
+  reply = remove(admin(), id, spans)
+  outcome = if reply.status() > 400 { refusal(reply) } else { "{reply.status()}" }
+  expect outcome == @verdict(id, spans)
+  if outcome == "201" { @removed.append(spans.map(span => (id, span))) }
+}
+
+fn Model.take_a_turn(edit self, edit rng: random.Rng, clients: [TestClient]) {
+  match rng.below(6) {
+    0 => @try_publishing(edit rng, clients)
+    1 | 2 => @try_withdrawing(edit rng, clients)
+    else => @try_removing(edit rng)
+  }
+}
+
+// Reads the queue a clip at a time, while the others carry on between its pages.
+fn Model.expect_none_missed(edit self, edit rng: random.Rng, clients: [TestClient]) {
+  var seen = Set<Int>(), after = ""
+  loop {
+    page = admin().get("/queue?limit=1&after={after}")
+    for item in json.decode<List<QueueItem>>(page.json_at("items")) {
+      expect @queue().has(item.queued())
+      seen.add(item.clip_id)
+    }
+
+    after = json.parse(page.body).at("next").opt_text() else break
+    @take_a_turn(edit rng, clients)
+  }
+
+  expect @queue().all(item => seen.has(item.0))
+}
+
+fn Model.expect_removals(self) {
+  for id, _ in @clips {
+    expect outstanding_in(id) == @outstanding(id)
+    expect removed_from(id)
+      == @removed
+        .filter(removed => removed.0 == id)
+        .map(removed => removed.1)
+        .sorted_by(span => (span.track == :picture, span.start_ms))
+  }
+
+  for withdrawal in @withdrawals {
+    tallies = @clips.keys().map(id => @tally(withdrawal, id))
+    expect progress_of(withdrawal.id) == [
+      tallies.count(tally => tally.0 > 0),
+      tallies.sum(tally => tally.0),
+      tallies.count(tally => tally.1 > 0),
+      tallies.sum(tally => tally.1),
+    ]
+  }
+}
+
+// Each run sends a few hundred requests.
+type SomeSeeds = u64 where it < 64
+
+test "removals, the queue and progress agree with the model" (seed: SomeSeeds) {
+  set_time_limit(10m)
+  with_server(() => {
+    clients = model_creators.map(name => add_account(name))
+    var model = Model {}, rng = random.new(seed)
+    for _ in 0..7 { model.try_publishing(edit rng, clients) }
+    for _ in 0..3 { model.try_withdrawing(edit rng, clients) }
+    for _ in 0..16 {
+      model.take_a_turn(edit rng, clients)
+      expect all_items<QueueItem>(admin(), "/queue?limit=1000").map(item => item.queued())
+        == model.queue()
+    }
+
+    model.expect_none_missed(edit rng, clients)
+    model.expect_removals()
     model.expect_affected()
   })
 }
