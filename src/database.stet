@@ -1,5 +1,5 @@
 // The tables, and the rules that the database checks before each commit.
-import server/db
+import server/db { Tx }
 import server/db_rules
 import server/idempotency_sql
 
@@ -180,6 +180,8 @@ pub Migrations is db.Schema {
           origin_clip_id bigint not null,
           played int8range[] not null,
           remaining int8range[],
+          still_held int8multirange not null
+            generated always as (int8multirange(variadic coalesce(remaining, played))) stored,
           primary key (clip_id, track, origin_clip_id));
         create index holding_by_origin on holding (origin_clip_id, track);
         create function add_holdings() returns trigger language plpgsql as $$
@@ -209,3 +211,7 @@ pub Migrations is db.Schema {
     ).ignorable(),
   ]
 }
+
+// Postgres compiles a statement that it expects to be costly, which can take most of a second. It
+// expects that of any with several lateral joins, however little there is to read.
+pub fn skip_compiling(edit tx: Tx) { _ = tx.one<Text>("select set_config('jit', 'off', true)") }

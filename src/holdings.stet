@@ -2,9 +2,10 @@
 // one row a clip.
 //
 // A holding has the passages of one origin that a clip's track plays, once for each time that they
-// play. `remaining` is those less what has been removed, or null until there's a removal. Neither
-// depends on what's withdrawn, so a withdrawal has nothing to update, and can't race a removal.
-// The database adds a clip's holdings itself, as its runs are saved.
+// play. `remaining` is those less what has been removed, or null until there's a removal, and
+// `still_held` is what remains, merged. None of that depends on what's withdrawn, so a withdrawal
+// has nothing to update, and can't race a removal. The database adds a clip's holdings itself, as
+// its runs are saved.
 import server/db { Tx }
 import ./access
 import ./spans { Track }

@@ -7,6 +7,7 @@ import server/verbs { Verbs }
 import ./access { Moderator }
 import ./affected
 import ./clips { Clip }
+import ./database
 import ./spans { Ms, Track, TrackSpan }
 
 pub fn add_routes(edit router: http.Router<Text>) {
@@ -35,6 +36,7 @@ fn list_outstanding(
   id: Int,
   paging: owned.Wanted<1000>,
 ) -> Page<TrackSpan> {
+  database.skip_compiling(edit tx)
   clip = clips.get(edit tx, id)
   wanted = paging.page()
   after = start_of_page(wanted)

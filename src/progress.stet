@@ -7,6 +7,7 @@ import server/http
 import server/row
 import server/verbs { Verbs }
 import ./access { WithdrawalReader }
+import ./database
 import ./withdrawals { Withdrawal }
 
 pub fn add_routes(edit router: http.Router<Text>) {
@@ -23,6 +24,7 @@ data Totals is Json, Row {
 data Progress is Json { withdrawal: format.Flat<Withdrawal>, totals: format.Flat<Totals> }
 
 fn show_progress(reader: WithdrawalReader, edit tx: Tx) -> Progress {
+  database.skip_compiling(edit tx)
   withdrawal = withdrawals.get(edit tx, reader)
   Withdrawal { clip_id, track, start_ms, end_ms, .. } = withdrawal
 

@@ -10,7 +10,8 @@ import server/http
 import server/owned
 import server/verbs { Verbs }
 import ./access { Moderator }
-import ./spans { Ms }
+import ./database
+import ./spans { Ms, Track }
 
 pub fn add_routes(edit router: http.Router<Text>) { router.query("GET /queue", list_queue) }
 
@@ -28,6 +29,7 @@ data Summary is Json, Row {
 data Waiting is Json { clip: format.Flat<Summary>, withdrawal_id: Int }
 
 fn list_queue(_: Moderator, edit tx: Tx, paging: owned.Wanted<1000>) -> Page<Waiting> {
+  database.skip_compiling(edit tx)
   page = tx.page<Place>(places(), "withdrawal_id, clip_id", paging.page())
   summaries = summarize(edit tx, page.items.map(place => place.clip_id))
   items = page.items.map(place => Waiting {
@@ -39,7 +41,7 @@ fn list_queue(_: Moderator, edit tx: Tx, paging: owned.Wanted<1000>) -> Page<Wai
 }
 
 // A holding is compared with all of its origin's withdrawals at once, and only if any reaches it,
-// with each in turn. The slice and its `offset 0` unpack a long array once for all of those.
+// with each in turn. Adding nothing to it, behind `offset 0`, unpacks it once for all of those.
 fn places() -> sql.Rows<Place> {
   """
     select held.clip_id, min(oldest.id) as withdrawal_id
@@ -49,60 +51,63 @@ fn places() -> sql.Rows<Place> {
         array_agg(int8range(start_ms, end_ms) order by id) as passages
       from {access.withdrawals()} group by clip_id, track) origin
     cross join lateral (
-      select holding.clip_id, (coalesce(holding.remaining, holding.played))[:] as passages
+      select holding.clip_id, holding.still_held + int8multirange() as passages
       from {access.holdings()}
       where holding.origin_clip_id = origin.clip_id and holding.track = origin.track
       offset 0) held
     cross join lateral (
       select id from (select unnest(origin.ids) as id, unnest(origin.passages) as passage) in_turn
-      where origin.withdrawn && any(held.passages) and passage && any(held.passages)
+      where origin.withdrawn && held.passages and passage && held.passages
       limit 1) oldest
     group by held.clip_id
     """
 }
 
+// How much of one of a clip's passages is outstanding.
+data Time is Row { clip_id: Int, track: Track, ms: Ms }
+
 // A clip's passages can meet millions of withdrawn stretches, so those aren't added one by one.
 // `totals` has how much of the origin is withdrawn up to the end of each. A passage holds what's
 // withdrawn before its end, less what's withdrawn before its start.
+fn outstanding_times(clip_ids: [Int]) -> sql.Rows<Time> {
+  """
+    select placed.clip_id, origin.track,
+      coalesce(totals[at_end] - greatest(ends[at_end] - upper(passage), 0), 0)
+        - coalesce(totals[at_start] - greatest(ends[at_start] - lower(passage), 0), 0) as ms
+    from (
+      select origin_clip_id, track, array_agg(clip_id) as clip_ids, array_agg(passage) as passages
+      from unnest({clip_ids}::bigint[]) as wanted (id)
+      cross join lateral (
+        select clip_id, track, origin_clip_id, unnest(coalesce(remaining, played)) as passage
+        from {access.holdings()} where clip_id = wanted.id) held
+      group by origin_clip_id, track) origin
+    cross join lateral (
+      select array_agg(lower(stretch) order by stretch) as starts,
+        array_agg(upper(stretch) order by stretch) as ends,
+        array_agg(total order by stretch) as totals
+      from (
+        select stretch, sum(upper(stretch) - lower(stretch)) over (order by stretch)::bigint as total
+        from (
+          select unnest(range_agg(int8range(start_ms, end_ms))) as stretch
+          from {access.withdrawals()}
+          where withdrawal.clip_id = origin.origin_clip_id and withdrawal.track = origin.track) merged
+        ) running
+      having count(*) > 0) withdrawn
+    cross join lateral (
+      select clip_id, passage, width_bucket(lower(passage), withdrawn.starts) as at_start,
+        width_bucket(upper(passage), withdrawn.starts) as at_end
+      from (select unnest(origin.clip_ids) as clip_id, unnest(origin.passages) as passage) piece
+      offset 0) placed
+    """
+}
+
 fn summarize(edit tx: Tx, clip_ids: [Int]) -> Map<Int, Summary> {
   summaries = tx.all<Summary>("""
-    select clip.id as clip_id, clip.title, clip.creator_id, by_clip.sound_ms, by_clip.picture_ms
+    select by_clip.*, clip.title, clip.creator_id
     from (
-      select held.clip_id,
-        coalesce(sum(held.ms) filter (where origin.track = 'sound'), 0)::bigint as sound_ms,
-        coalesce(sum(held.ms) filter (where origin.track = 'picture'), 0)::bigint as picture_ms
-      from (
-        select origin_clip_id, track, array_agg(clip_id) as clip_ids from {access.holdings()}
-        where clip_id = any({clip_ids}) group by origin_clip_id, track) origin
-      cross join lateral (
-        select array_agg(lower(stretch) order by stretch) as starts,
-          array_agg(upper(stretch) order by stretch) as ends,
-          array_agg(total order by stretch) as totals
-        from (
-          select stretch, sum(upper(stretch) - lower(stretch)) over (order by stretch)::bigint as total
-          from (
-            select unnest(range_agg(int8range(withdrawal.start_ms, withdrawal.end_ms))) as stretch
-            from {access.withdrawals()}
-            where withdrawal.clip_id = origin.origin_clip_id and withdrawal.track = origin.track
-            ) merged) running
-        having count(*) > 0) withdrawn
-      cross join lateral (
-        select holder.clip_id, (
-          select sum(
-            coalesce(withdrawn.totals[at_end] - greatest(withdrawn.ends[at_end] - upper(passage), 0), 0)
-            - coalesce(
-              withdrawn.totals[at_start] - greatest(withdrawn.ends[at_start] - lower(passage), 0), 0))
-          from (
-            select passage, width_bucket(lower(passage), withdrawn.starts) as at_start,
-              width_bucket(upper(passage), withdrawn.starts) as at_end
-            from (
-              select unnest(coalesce(holding.remaining, holding.played)) as passage
-              from {access.holdings()}
-              where holding.clip_id = holder.clip_id and holding.track = origin.track
-                and holding.origin_clip_id = origin.origin_clip_id) passages
-            offset 0) placed) as ms
-        from unnest(origin.clip_ids) as holder (clip_id) offset 0) held
-      group by held.clip_id) by_clip
+      select clip_id, coalesce(sum(ms) filter (where track = 'sound'), 0)::bigint as sound_ms,
+        coalesce(sum(ms) filter (where track = 'picture'), 0)::bigint as picture_ms
+      from {outstanding_times(clip_ids)} times group by clip_id) by_clip
     join {access.clips()} on clip.id = by_clip.clip_id
     """)
   Map.of(summaries, summary => (summary.clip_id, summary))

@@ -11,6 +11,7 @@ import server/verbs { Verbs }
 import ./access { Moderator }
 import ./affected
 import ./clips { Clip }
+import ./database
 import ./holdings
 import ./spans { TrackSpan }
 
@@ -38,6 +39,7 @@ data NewRemoval is Json { spans: Spans }
 data Removal is Json, Row { id: Int, clip_id: Int, moderator_id: Int, removed_at: Moment }
 
 fn remove(moderator: Moderator, edit tx: Tx, id: Int, new: NewRemoval) -> Created<Removal> {
+  database.skip_compiling(edit tx)
   check_within(clips.get(edit tx, id), new.spans)
   check_withdrawn(edit tx, id, new.spans)
   hold_off_removals(edit tx, id)

@@ -3,7 +3,7 @@
 import contextlib
 import time
 
-from service import excerpt, original, running
+from service import excerpt, original, running, span
 
 HOUR = 3_600_000
 
@@ -95,8 +95,50 @@ def deepest(server):
         assert [span["start_ms"] for span in spans] == list(range(1000, -1, -1))
 
 
+def most_outstanding(server):
+    """Every other millisecond of an hour is withdrawn, on both tracks."""
+    flo = server.add_creator("flo")
+    song = server.publish(flo, [original(360)])
+    bar = server.publish(flo, [excerpt(song, 0, 360)] * 1000)
+    loop = server.publish(flo, [excerpt(bar, 0, 360_000)] * 10)
+    for track in ("sound", "picture"):
+        for at in range(0, 360, 2):
+            withdrawal = server.withdraw(flo, song, track, at, at + 1)
+
+    def waiting():
+        [item] = [item for item in server.items("/queue?limit=1000") if item["clip_id"] == loop]
+        return item["sound_ms"], item["picture_ms"]
+
+    with timed("find a clip in the queue that has 3,600,000 spans outstanding"):
+        assert waiting() == (HOUR // 2, HOUR // 2)
+    with timed("read a page of them"):
+        spans = server.get(f"/clips/{loop}/outstanding")["items"]
+        assert spans == [span("sound", at, at + 1) for at in range(0, 2000, 2)]
+    with timed("refuse to remove the whole hour"):
+        status, reply = server.try_removing(loop, [span("sound", 0, HOUR), span("picture", 0, HOUR)])
+        assert (status, reply["code"]) == (422, "not_withdrawn")
+    with timed("remove 1,000 from all over it, and list those"):
+        times = range(358, HOUR, 7200)
+        spans = [span(track, at, at + 1) for track in ("sound", "picture") for at in times]
+        server.remove(loop, spans)
+        removed = server.items(f"/clips/{loop}/removals?limit=1000")
+        assert [span(x["track"], x["start_ms"], x["end_ms"]) for x in removed] == spans
+    with timed("read the queue again, and a withdrawal's progress"):
+        assert waiting() == (HOUR // 2 - 500, HOUR // 2 - 500)
+        progress = server.get(f"/withdrawals/{withdrawal['id']}")
+        assert (progress["affected_ms"], progress["outstanding_ms"]) == (11_001, 10_501)
+
+    server.withdraw(flo, song, "sound", 0, 360)
+    with timed("list the sound's spans once they're long, and remove them"):
+        spans = server.get(f"/clips/{loop}/outstanding?limit=501")["items"]
+        assert spans[-1] == span("sound", times[-1] + 1, HOUR)
+        server.remove(loop, spans)
+        assert waiting() == (0, HOUR // 2 - 500)
+
+
 with running() as server:
     most_fragmented(server)
     mostly_borrowed(server)
     longest_receipt(server)
     deepest(server)
+    most_outstanding(server)

@@ -17,6 +17,10 @@ def excerpt(clip_id, start_ms, end_ms):
     return {"type": "excerpt", "clip_id": clip_id, "start_ms": start_ms, "end_ms": end_ms}
 
 
+def span(track, start_ms, end_ms):
+    return {"track": track, "start_ms": start_ms, "end_ms": end_ms}
+
+
 class Server:
     def __init__(self, port):
         self.port = port
@@ -66,6 +70,14 @@ class Server:
         status, reply = self.try_publishing(token, both)
         assert status == 201, (status, reply)
         return reply["id"]
+
+    def try_removing(self, clip_id, spans):
+        return self.call("POST", f"/clips/{clip_id}/removals", {"spans": spans}, ADMIN_TOKEN)
+
+    def remove(self, clip_id, spans):
+        for at in range(0, len(spans), 1000):
+            status, reply = self.try_removing(clip_id, spans[at : at + 1000])
+            assert status == 201, (status, reply)
 
     def withdraw(self, token, clip_id, track, start_ms, end_ms, key=None):
         passage = {"track": track, "start_ms": start_ms, "end_ms": end_ms}

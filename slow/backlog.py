@@ -1,0 +1,116 @@
+#!/usr/bin/env python3
+"""With 20,000 ordinary clips waiting, or dealt with, the queue and progress take under a second.
+
+Each kind of backlog takes minutes, and needs an empty database:
+
+    DATA=$(mktemp -d) PROGRAM=$PWD/tmp/main PORT=8080 kit/bin/with-database slow/backlog.py KIND
+"""
+import pathlib
+import random
+import sys
+import time
+from concurrent.futures import ThreadPoolExecutor
+
+sys.path.append(str(pathlib.Path(__file__).parent.parent / "test"))
+from service import excerpt, original, running
+
+CLIPS = 20_000
+SONG_MS = 200_000
+
+
+def for_each(action, items):
+    with ThreadPoolExecutor(6) as pool:
+        return list(pool.map(action, items))
+
+
+def expect_prompt(name, action):
+    start = time.monotonic()
+    result = action()
+    seconds = time.monotonic() - start
+    print(f"{seconds:6.2f} s  {name}", flush=True)
+    if seconds >= 1:
+        too_slow.append(name)
+    return result
+
+
+def publish_all(timeline):
+    """Returns each clip's creator and id. An account can only publish 2,000 an hour."""
+    creators = [server.add_creator("remixer") for _ in range(CLIPS // 2000)] * 2000
+    return for_each(lambda token: (token, server.publish(token, timeline())), creators)
+
+
+def remixes_of_a_song(timeline_from, passages):
+    ann = server.add_creator("ann")
+    song = server.publish(ann, [original(SONG_MS)])
+    publish_all(timeline_from(ann, song))
+    for passage in passages[:-1]:
+        server.withdraw(ann, song, *passage)
+    return expect_prompt("withdraw", lambda: server.withdraw(ann, song, *passages[-1]))
+
+
+def excerpts(count, length):
+    def timeline_from(_, song):
+        starts = range(SONG_MS - length)
+        return lambda: [excerpt(song, at, at + length) for at in random.sample(starts, count)]
+
+    return timeline_from
+
+
+def loops(ann, song):
+    """With its two segments, each of these has the 200 rows that an ordinary clip may."""
+    bar = server.publish(ann, [excerpt(song, 197 * i, 197 * i + 100) for i in range(1000)])
+
+    def timeline():
+        at = 100 * random.randrange(900)
+        return [excerpt(bar, at, at + 9900)]
+
+    return timeline
+
+
+def each_its_own():
+    clips = publish_all(lambda: [original(1000)])
+    return for_each(lambda clip: server.withdraw(*clip, "sound", 0, 500), clips)[-1]
+
+
+STEPS = [("picture", 0, SONG_MS)] + [("sound", at, at + 100_000) for at in (0, 100_000, 50_000)]
+SLIVERS = [("sound", at, at + 100) for at in range(0, SONG_MS, 1000)]
+KINDS = {
+    "remixes": lambda: remixes_of_a_song(excerpts(3, 5000), STEPS),
+    "slivers": lambda: remixes_of_a_song(excerpts(3, 5000), SLIVERS),
+    "loops": lambda: remixes_of_a_song(loops, STEPS),
+    "originals": each_its_own,
+}
+
+
+def check(stage, withdrawal):
+    """Returns the clips in the queue."""
+    page = expect_prompt(f"{stage}: the first page", lambda: server.get("/queue"))
+    if "next" in page:
+        expect_prompt(f"{stage}: the next", lambda: server.get(f"/queue?after={page['next']}"))
+    expect_prompt(f"{stage}: progress", lambda: server.get(f"/withdrawals/{withdrawal['id']}"))
+    return [item["clip_id"] for item in server.items("/queue?limit=1000")]
+
+
+def remove(clip_id, choose):
+    server.remove(clip_id, choose(server.items(f"/clips/{clip_id}/outstanding?limit=1000")))
+
+
+def all_but_a_millisecond(spans):
+    *earlier, last = spans
+    if last["end_ms"] - last["start_ms"] == 1:
+        return earlier
+    return earlier + [{**last, "end_ms": last["end_ms"] - 1}]
+
+
+too_slow = []
+with running() as server:
+    withdrawal = KINDS[sys.argv[1]]()
+    waiting = check("waiting", withdrawal)
+    assert len(set(waiting)) == len(waiting) >= CLIPS
+
+    for_each(lambda clip_id: remove(clip_id, all_but_a_millisecond), waiting)
+    assert sorted(check("nearly dealt with", withdrawal)) == sorted(waiting)
+
+    for_each(lambda clip_id: remove(clip_id, list), waiting)
+    assert check("dealt with", withdrawal) == []
+    assert not too_slow, too_slow
