@@ -9,6 +9,7 @@ import server/config
 import server/db { Db, Tx }
 import server/http
 import server/rate
+import server/slots
 import ./access { Role }
 import ./accounts
 import ./affected
@@ -22,6 +23,7 @@ import ./publishing
 import ./queue
 import ./removals
 import ./trails
+import ./turns
 import ./withdrawals
 
 // These claims cover every route, including any that's added later.
@@ -38,6 +40,10 @@ claim before withdrawals.save(_, _, _, _) inside db.change { withdrawals.hold_of
 claim before withdrawals.save(_, clip_id, _, _) inside db.change {
   clips.get_own(_, _, clip_id) returned _
 }
+
+// Spans are only removed by the route that checks them, and takes its turn on their clip.
+claim never uses access.removed_spans_to_add except [removals.save]
+claim never uses removals.save except [removals.remove]
 
 // On its way in, a clip or a withdrawal uses up no count but that of its own kind.
 claim before publishing.publish(_, _, _) inside http.run_route {
@@ -91,16 +97,19 @@ fn main() {
   // Up to four cores serve requests. They share what's created above, and the database's
   // connections. Each has its own copy of anything that's created inside this call
   // (`stet doc SERVICE.cores`).
-  cores.each(config.core_count(port), _ => {
-    with Db = opened {
-      http.serve(
-        host,
-        port,
-        http_config,
-        request => access.sign_in(request, admin_token),
-        http.json_errors,
-        add_routes,
-      )
-    }
-  })
+  with slots.Slots = slots.SlotTable.new() {
+    cores.each(config.core_count(port), _ => {
+      with Db = opened {
+        http.serve(
+          host,
+          port,
+          http_config,
+          request => access.sign_in(request, admin_token),
+          http.json_errors,
+          add_routes,
+          order: turns.ModeratorsTakeTurns {},
+        )
+      }
+    })
+  }
 }

@@ -1346,6 +1346,28 @@ test "moderators who remove different spans of a clip at once leave just the res
   })
 }
 
+test "a withdrawal doesn't queue behind 100 removals, which use up none of the hourly counts" {
+  set_time_limit(2m)
+  with_server(() => {
+    song = publish(admin(), [original(1000)])
+    _ = withdraw(admin(), song, :picture, 0, 1000)
+
+    // This leaves the admin one try of each kind.
+    for path in ["/clips", "/clips/{song}/withdrawals"] {
+      expect count_let_in(1998, _ => admin().post(path, "")) == 1998
+    }
+
+    taken = time_withdrawal_during(admin(), song, () => {
+      statuses =
+        tasks.map_index(100, at => remove(admin(), song, [picture_at(at, at + 1)]).status())
+      expect statuses.all(status => status == 201)
+    })
+
+    expect taken < 1s
+    expect post_clip(admin(), [original(1)], [original(1)]).status() == 201
+  })
+}
+
 // With this, a removal's commit waits while the test holds lock 99.
 const pausable_removals: Sql = """
   create function pause() returns trigger language plpgsql as

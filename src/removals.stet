@@ -28,6 +28,10 @@ type Spans = List<TrackSpan>
     are_apart(it), "must not overlap each other"
 
 fn are_apart(spans: [TrackSpan]) -> Bool {
+  claim result == every i in 0..spans.size {
+    every j in 0..i { not spans[j].overlaps(spans[i]) }
+  }
+
   for index, span in spans {
     if spans[..index].any(earlier => earlier.overlaps(span)) { return false }
   }
@@ -39,6 +43,20 @@ data NewRemoval is Json { spans: Spans }
 data Removal is Json, Row { id: Int, clip_id: Int, moderator_id: Int, removed_at: Moment }
 
 fn remove(moderator: Moderator, edit tx: Tx, id: Int, new: NewRemoval) -> Created<Removal> {
+  // What's saved is what was sent. It lies within the clip, and all of it was found to be
+  // withdrawn.
+  claim before save(_, _, clip_id, spans) {
+    clip_id == id
+      and spans == new.spans
+      and last clips.get(_, id) returned clip
+      and every span in spans { span.end_ms <= clip.duration_ms }
+      and last affected.first_not_withdrawn(_, id, new.spans) returned none
+  }
+
+  // None of it was found in an earlier removal, by a search that began once it had the lock.
+  claim before first_removed(_, _, _) { hold_off_removals(_, id) returned _ }
+  claim before save(_, _, _, _) { last first_removed(_, id, new.spans) returned none }
+
   database.skip_compiling(edit tx)
   check_within(clips.get(edit tx, id), new.spans)
   check_withdrawn(edit tx, id, new.spans)
@@ -66,9 +84,16 @@ fn hold_off_removals(edit tx: Tx, clip_id: Int) {
   )
 }
 
-// Removed spans never overlap, so of those that start before a span's end, the last ends latest.
 fn check_not_removed(edit tx: Tx, clip_id: Int, spans: Spans) {
-  index = tx.one<Int>("""
+  index = first_removed(edit tx, clip_id, spans) else return
+  refusal = error.conflict("Some of that span is removed already.", code: "already_removed")
+  fail error.with_field(refusal, "spans[{index}]")
+}
+
+// Returns the index of the first span that has a removed millisecond. Removed spans never overlap,
+// so of those that start before a span's end, the last ends latest.
+fn first_removed(edit tx: Tx, clip_id: Int, spans: Spans) -> Int? {
+  tx.one<Int>("""
     select span_index from {affected.numbered(spans)} span
     where span.start_ms < (
       select removed_span.end_ms from {access.removed_spans()}
@@ -77,16 +102,19 @@ fn check_not_removed(edit tx: Tx, clip_id: Int, spans: Spans) {
       order by removed_span.start_ms desc limit 1)
     order by span_index limit 1
     """)
-    else return
-
-  refusal = error.conflict("Some of that span is removed already.", code: "already_removed")
-  fail error.with_field(refusal, "spans[{index}]")
 }
 
 data SpanRow is Row { removal_id: Int, clip_id: Int, span: TrackSpan }
 
 // It's dated once it has been checked. A withdrawal may have come since the transaction's now().
 fn save(edit tx: Tx, moderator: Moderator, clip_id: Int, spans: Spans) -> Removal {
+  // The queue is never left behind: once the spans are saved, their clip's holdings are refreshed.
+  claim if succeeds {
+    after Tx.insert_all<access.RemovedSpans, sql.Everyone, SpanRow>(_, _, _, _) returned _ {
+      holdings.refresh(_, clip_id, _) returned _
+    }
+  }
+
   removal = row.required(tx.execute_one<Removal>("""
     insert into {access.removals_to_add(moderator)} (clip_id, moderator_id, removed_at)
     values ({clip_id}, {moderator.caller.id}::text::bigint, clock_timestamp()) returning *

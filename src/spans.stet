@@ -27,6 +27,18 @@ pub data TrackSpan { track: Track, start_ms: Int, end_ms: Int }
 pub TrackSpan is Json
 pub TrackSpan is Row
 
+pub spec fn TrackSpan.has(self, track: Track, at: Int) -> Bool {
+  @track == track and @start_ms <= at < @end_ms
+}
+
 pub fn TrackSpan.overlaps(self, other: TrackSpan) -> Bool {
+  // Spans overlap if they share a millisecond, and not if they only touch.
+  claim result == any at: Int { @has(@track, at) and other.has(@track, at) }
+
+  spec first = max(@start_ms, other.start_ms)
+  prove if @track == other.track and @start_ms < other.end_ms and other.start_ms < @end_ms {
+    @has(@track, first) and other.has(@track, first)
+  }
+
   @track == other.track and @start_ms < other.end_ms and other.start_ms < @end_ms
 }

@@ -1,0 +1,51 @@
+#!/usr/bin/env python3
+"""Moderators work on one clip through two copies of the server, while more of it is withdrawn."""
+import random
+from concurrent.futures import ThreadPoolExecutor
+
+from service import excerpt, original, running, span
+
+
+def milliseconds(spans):
+    return sorted(at for item in spans for at in range(item["start_ms"], item["end_ms"]))
+
+
+def moderate(server, clip_id, seed):
+    """Tries to remove the ends of what's outstanding, and returns the spans that were accepted."""
+    rng = random.Random(seed)
+    accepted = []
+    for _ in range(8):
+        listed = server.items(f"/clips/{clip_id}/outstanding?limit=1000")
+        spans = [
+            span("sound", max(item["start_ms"], item["end_ms"] - rng.randint(1, 9)), item["end_ms"])
+            for item in rng.sample(listed, min(2, len(listed)))
+        ]
+        if not spans:
+            continue
+        status, reply = server.try_removing(clip_id, spans)
+        if status == 201:
+            accepted += spans
+        else:
+            assert (status, reply["code"]) == (409, "already_removed")
+    return accepted
+
+
+with running(0) as first, running(1) as second, ThreadPoolExecutor(6) as pool:
+    ann = first.add_creator("ann")
+    for turn in range(15):
+        song = first.publish(ann, [original(100)])
+        loop = first.publish(ann, [excerpt(song, 0, 100)] * 2)
+        first.withdraw(ann, song, "sound", 0, 20)
+        working = [pool.submit(moderate, [first, second][i % 2], loop, turn + i) for i in range(6)]
+        for end_ms in (40, 60, 80):
+            withdrawal = second.withdraw(ann, song, "sound", 0, end_ms)
+
+        accepted = milliseconds(item for moderator in working for item in moderator.result())
+        outstanding = milliseconds(first.items(f"/clips/{loop}/outstanding?limit=1000"))
+        assert milliseconds(second.items(f"/clips/{loop}/removals?limit=1000")) == accepted
+        assert sorted(accepted + outstanding) == [*range(0, 80), *range(100, 180)]
+
+        waiting = {item["clip_id"]: item["sound_ms"] for item in first.items("/queue?limit=1000")}
+        assert waiting.get(loop) == (len(outstanding) or None)
+        progress = second.get(f"/withdrawals/{withdrawal['id']}")
+        assert progress["outstanding_ms"] == 80 + len(outstanding)
