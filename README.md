@@ -11,7 +11,7 @@ It needs Postgres 14 or later. Any number of copies can share one database, and 
 
 That serves http://127.0.0.1:8080 on a development database. To use your own, set `DATABASE_URL` and run the program by itself. `HOST`, `PORT` and `HOSTS` say where it listens, and which names it answers to.
 
-The first start on a database from an earlier build checks every saved clip against the rules below, and stops if one breaks them. That takes about a second for 500,000 runs. On a much larger one, stop the other copies first, since a migration gives up if it keeps them waiting.
+The first start on a database from an earlier build checks every saved clip against the rules below, and stops if one breaks them. That takes about a second for 500,000 runs. On a much larger one, stop the other copies first, since a migration gives up if it keeps them waiting. The first start of a build that has the queue also reads every run once, and the other copies can keep serving meanwhile.
 
 ## An example
 The admin adds Ann and Bo, and gets their tokens.
@@ -41,6 +41,21 @@ Ann withdraws part of the song. The last second of the dance's sound has to go, 
     curl -s 127.0.0.1:8080/withdrawals/1/affected -H "Authorization: Bearer $ADMIN_TOKEN"
     post $BO /clips "$DANCE"                                        # 409, withdrawn
 
+## A moderator's round
+The admin adds Mo, who takes the next clip from the queue, and asks what has to go from it.
+
+    get() { curl -s "127.0.0.1:8080$2" -H "Authorization: Bearer $1"; echo; }
+    post $ADMIN_TOKEN /accounts '{"name": "Mo", "role": "moderator"}'
+    MO=$(post $ADMIN_TOKEN /accounts/4/token '' | cut -d'"' -f4)
+    get $MO /queue                   # clip 1 has 3000 ms of sound outstanding, and clip 2 has 1000
+    get $MO /clips/1/outstanding     # its sound from 6000 to 9000
+
+Mo mutes that elsewhere, and records it by sending back the list's `items`. Ann sees what's left.
+
+    post $MO /clips/1/removals '{"spans": [{"track": "sound", "start_ms": 6000, "end_ms": 9000}]}'
+    get $MO /queue                   # only clip 2
+    get $ANN /withdrawals/1          # 1000 of 4000 ms is outstanding, in 1 of 2 clips
+
 ## Routes
 Times are whole milliseconds, and a span includes its start but not its end. A `track` is `sound` or `picture`.
 
@@ -56,13 +71,18 @@ Times are whole milliseconds, and a span includes its start but not its end. A `
 | `GET /clips/:id/affected` | Anyone | The clip's spans that hold withdrawn material |
 | `POST /clips/:id/withdrawals` | Its creator | Withdraws what's original in a passage of one track. `borrowed` lists the rest, which stays |
 | `GET /withdrawals` | Moderators | The withdrawals, newest first |
-| `GET /withdrawals/:id/affected` | Moderators | Every span that must go, in the clip itself and in each descendant |
+| `GET /withdrawals/:id` | Moderators, and its creator | The withdrawal, with `clips_affected`, `affected_ms`, `clips_outstanding` and `outstanding_ms` |
+| `GET /withdrawals/:id/affected` | Moderators, and its creator | Every span that it reaches, in the clip itself and in each descendant, removed or not |
+| `GET /queue` | Moderators | Each clip that has anything outstanding, with its `sound_ms` and `picture_ms`. It's ordered by `withdrawal_id`, the oldest that has something outstanding in the clip, and then by the older clip |
+| `GET /clips/:id/outstanding` | Moderators | The clip's withdrawn spans that are in no removal, joined where they overlap or touch. Sound comes first, and each track is in time order |
+| `POST /clips/:id/removals` | Moderators | Records that `spans` were muted or blanked. They may touch, but not overlap |
+| `GET /clips/:id/removals` | Moderators | Each removed span as it was sent, with who removed it and when, in the same order |
 | `GET /healthz` | Anyone | Whether the server is ready. It doesn't ask the database |
 
 - A list has up to 1,000 `items`, or `?limit=` of them. If it has a `next`, pass that as `?after=` for more.
 - A trail has up to 1,000 steps, or `?limit=` of them. If `is_complete` is false, the rest is the trail of its last step.
-- Send an `Idempotency-Key` header with a clip or a withdrawal to make a retry safe. For a day, a retry of one that was saved gets the first reply, even if the clip's material has since been withdrawn. The same key on another request gets 409 `key_reused`.
-- A refusal has an `error` to read, and these have a `code` too: 403 `not_your_clip`; 409 `withdrawn`, `already_withdrawn` or `too_many_withdrawals`; 422 `tracks_differ`, `too_long`, `unknown_source`, `past_end`, `too_fragmented` or `not_original`; 429 `too_many` or `too_many_large_clips`.
+- Send an `Idempotency-Key` header with a clip, a withdrawal or a removal to make a retry safe. For a day, a retry of one that was saved gets the first reply, even if the clip's material has since been withdrawn. The same key on another request gets 409 `key_reused`.
+- A refusal has an `error` to read, and these have a `code` too: 403 `not_your_clip`; 409 `withdrawn`, `already_withdrawn`, `too_many_withdrawals` or `already_removed`; 422 `tracks_differ`, `too_long`, `unknown_source`, `past_end`, `too_fragmented`, `not_original` or `not_withdrawn`; 429 `too_many` or `too_many_large_clips`.
 
 ## Limits
 - A clip lasts up to an hour. Remixes can go any number of generations deep.
@@ -73,6 +93,10 @@ Times are whole milliseconds, and a span includes its start but not its end. A `
 - A withdrawal doesn't queue behind its creator's clips, but it does wait for clips that are already being saved, which is a few seconds if they're the largest. If several accounts together have over 500 requests on their way, every request waits longer, withdrawals included.
 - A write that's already on its way may finish just after its token is replaced.
 - A page of a withdrawal's spans takes longer the more its source has been reused.
+- A removal has up to 1,000 spans. A clip's removals take turns, and on the largest clip each takes about half a second, or more once it has very many removed spans.
+- Each copy of the server works on eight requests for the queue, outstanding spans or removals at once, which leaves half of its 16 connections for others. The rest wait, and get 503 after 30 s.
+- A page of the queue takes longer with each clip that plays any of a withdrawn-from track, once for each such track, even after it's dealt with. For 20,000 remixes of a song it takes about 0.2 s, and up to 0.9 s if each has 200 rows or the song has 200 withdrawals. It can pass a second if each of them mixes many withdrawn originals, or if the page has many large clips.
+- A withdrawal's progress takes longer the more its source has been reused: under 0.1 s for 20,000 remixes of three excerpts, and 0.7 s if each plays the track in 99 runs, so with nearly 200 it can pass a second.
 
 ## What's proved, and what's tested
 The numbers are those of the rules in NOTES.md. A proof knows which statements are sent, but not what their SQL does, so each says where it stops. None says that a valid request is accepted, which is only tested.
@@ -84,22 +108,30 @@ The numbers are those of the rules in NOTES.md. A proof knows which statements a
 - **Who withdraws (5).** No route saves a withdrawal unless the same transaction has loaded that clip and found the caller to be its creator. The passage that it's told to save is the one that was asked for. Signing in, and the SQL that loads the clip and saves the passage, are only tested.
 - **Timelines (6).** Publishing succeeds only if both tracks were sent to be saved and traced, as they were registered, under the id in the reply. A row that records a segment reads back as that segment.
 - **Hourly counts (8).** On its way to being published, a clip uses up no count but one of clips, and a withdrawal none but one of withdrawals. Whose count that is, its size, and what's used up by a request that's refused before its handler runs, are only tested.
+- **Removals (10).** No route saves a removal's spans unless they lie within the clip, a search found no millisecond of them that isn't withdrawn, and another found none that's removed, after the clip's lock was taken. The spans that are sent to be saved are those of the request, and a request's spans count as overlapping only if they share a millisecond. That the searches miss nothing, and that the lock makes removals take turns, are only tested.
 
 **Checked by the database at each commit,** whichever program writes:
 - A clip's segments cover each of its tracks exactly once, and so do its runs (1, 6). It doesn't check that the runs agree with the segments.
 - An excerpt is of an older clip. A run's origin is in an older clip, or is the run's own place (1).
-- No clip, segment, run or withdrawal is changed or removed, and nothing is added to a published track (6, 7).
+- No clip, segment, run, withdrawal or removal is changed or erased, and nothing is added to a published track (6, 7).
+- No millisecond of a clip is in two removals (10).
 
 **Checked on every request:**
 - The footage that's loaded for an excerpt covers it with no gap (1).
 - A trail that ends before its limit ends at the origin that the clip's runs give (1).
 - A clip's credits add up to its length, for picture and for sound (2). Whose time is whose is only tested.
+- A clip on a page of the queue has some time outstanding (11).
 
 **Only tested:**
 - On random histories, the server agrees with a model that keeps every millisecond. That covers origins, trails, credits and their order, affected spans and where they're split, a withdrawal's `borrowed`, and which clips and withdrawals are accepted.
+- The model also agrees on which removals are accepted, what's outstanding, the queue and its order, and each withdrawal's progress (10, 11). Paging the queue misses no clip while others remove and withdraw.
+- When moderators work on one clip through two copies of the server, while more is withdrawn, each withdrawn millisecond ends up outstanding or in one removal, and the queue agrees (10, 11).
+- Withdrawals from before there were removals are in the queue.
+- A withdrawal is prompt behind 100 removals, or one that's slow to commit (8).
+- With 20,000 ordinary clips waiting or dealt with, a page of the queue and a withdrawal's progress take under a second. slow/backlog.py tries four kinds of backlog, and the gate doesn't run it.
 - A clip that races a withdrawal is either refused or on the moderators' first list, even across two copies of the server.
 - Each route turns away the wrong callers.
-- With an `Idempotency-Key`, a clip, a remix or a withdrawal is saved whole and once, through crashes, lost replies and retries that overlap.
+- With an `Idempotency-Key`, a clip, a remix or a withdrawal is saved whole and once, through crashes, lost replies and retries that overlap. So is a removal, through crashes and lost replies.
 - The largest clips that the limits allow are published in about a second. With 200 withdrawals from their source, a page of their affected spans costs less than that, and so does the wait that their check causes another's withdrawal.
 - An account's large clips stop at its allowance, even across two copies of the server.
 - Each account gets exactly 2,000 tries of each kind, whatever becomes of them, and whatever else it or another account sends (8, 9). The counts stay apart for 200,000 accounts.
