@@ -110,9 +110,8 @@ data SpanRow is Row { removal_id: Int, clip_id: Int, span: TrackSpan }
 fn save(edit tx: Tx, moderator: Moderator, clip_id: Int, spans: Spans) -> Removal {
   // Each span is saved as it was sent, under this clip.
   claim before Tx.insert_all<access.RemovedSpans, sql.Everyone, SpanRow>(_, _, saved, _) {
-    saved.size == spans.size and every i, added in saved {
-      added.clip_id == clip_id and added.span == spans[i]
-    }
+    saved.size == spans.size
+      and every i, added in saved { added.clip_id == clip_id and added.span == spans[i] }
   }
 
   // The queue is never left behind: once the spans are saved, their clip's holdings are refreshed.
