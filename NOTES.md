@@ -1,7 +1,7 @@
 # Notes
 
 ## Open questions about the spec
-None.
+- Should a clip's removals also show each cut as it was sent? They always have, but a cut with `slack_ms` can take in milliseconds that were never withdrawn, or are in an earlier removal, and rule 10 keeps those out of a removal. So only what was outstanding in a cut is saved and listed, and the rest of its edges isn't kept. If that rest is withdrawn later, it's outstanding, though the moderator has already blanked it.
 
 ## Rules that must always hold
 1. Every millisecond of my clip's sound, and of its picture, traces to exactly one original: the one that it really came from.
@@ -15,6 +15,8 @@ None.
 9. Nothing that another account sends uses up my clips or my withdrawals.
 10. Every withdrawn millisecond of a clip is either outstanding or in exactly one removal, even when moderators work at once on different copies of the server. No other millisecond is in either.
 11. A clip is in the queue for exactly as long as it has something outstanding.
+12. A span is never accepted if part of its middle wasn't outstanding, even when moderators work at once.
+13. With no `slack_ms`, or with 0, a span is all middle: it's accepted only if all of it is outstanding, and is saved as it was sent.
 
 ## Other rules
 - An excerpt comes from the same track of its source, and plays forward at its own speed.
@@ -36,6 +38,10 @@ None.
 - Large clips that are on their way at the same time aren't counted against each other, so together they can go over the hour's allowance.
 - On a busy server, a withdrawal goes ahead of its creator's clips that are still waiting, so one of those may then be refused for reusing it.
 - The service takes a moderator's word that a span was muted or blanked.
+- A span's first `slack_ms` and its last are its edges, and the rest is its middle. It's accepted if all of its middle is outstanding, and at least one millisecond of the span is. Whatever was outstanding in it is then dealt with, and nothing else.
+- A span gets `not_withdrawn` if some of its middle holds no withdrawn material, or none of the span does. It gets `already_removed` if some of its middle has been removed, or nothing in it is outstanding.
+- Slack doesn't let a span go past the clip's end, or overlap another in its request. A `slack_ms` of null gets 400.
+- A removal's span that ends beyond an hour gets 422 `past_end`, where a withdrawal's gets 400.
 - A removal is saved whole or not at all. It's refused for `past_end` if any span earns that, then for `not_withdrawn`, and then for `already_removed`. The refusal's `field` names the first such span.
 - A removal counts for every withdrawal that reaches those milliseconds of that clip, later ones included, and for no other clip. It uses up no hourly count.
 - What was removed stays on the affected lists and in the credits, and still can't be reused.
