@@ -187,12 +187,12 @@ pub fn numbered(spans: [TrackSpan]) -> sql.Rows<Numbered> {
 // The part of a run that's within the span at `span_index`. It plays the range `passage` of its
 // origin, `shift` ms later than the origin does. `withdrawn` is the ranges withdrawn from that
 // origin.
-data Piece is Row { span_index: Int, shift: Int, passage: Text, withdrawn: Text }
+data Piece is Row { span_index: Int, track: Track, shift: Int, passage: Text, withdrawn: Text }
 
 // Each span is one range of the runs' key, and each origin's withdrawals are merged once.
 fn pieces(clip_id: Int, spans: [TrackSpan]) -> sql.Rows<Piece> {
   """
-    select piece.*, withdrawn.passages as withdrawn
+    select piece.*, origin.track, withdrawn.passages as withdrawn
     from (
       select span.track, run.origin_clip_id, array_agg(span_index) as indexes,
         array_agg(run.shift) as shifts,
@@ -228,13 +228,11 @@ pub fn first_not_withdrawn(edit tx: Tx, clip_id: Int, spans: [TrackSpan]) -> Int
     """)
 }
 
-pub data Part is Row { start_ms: Ms, end_ms: Ms }
-
-// The parts of a span that hold withdrawn material. They may touch, but they don't overlap.
-pub fn withdrawn_parts(clip_id: Int, span: TrackSpan) -> sql.Rows<Part> {
+// The parts of each span that hold withdrawn material. They may touch, but they don't overlap.
+pub fn withdrawn_parts(clip_id: Int, spans: [TrackSpan]) -> sql.Rows<Numbered> {
   """
-    select lower(part) + shift as start_ms, upper(part) + shift as end_ms
-    from {pieces(clip_id, [span])} piece
+    select span_index, track, lower(part) + shift as start_ms, upper(part) + shift as end_ms
+    from {pieces(clip_id, spans)} piece
     cross join lateral unnest(withdrawn * multirange(passage)) part
     """
 }

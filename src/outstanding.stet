@@ -5,7 +5,7 @@ import server/http
 import server/owned
 import server/verbs { Verbs }
 import ./access { Moderator }
-import ./affected
+import ./affected { Numbered }
 import ./clips { Clip }
 import ./database
 import ./spans { Ms, Track, TrackSpan }
@@ -99,20 +99,28 @@ fn from_its_start(edit tx: Tx, clip_id: Int, span: TrackSpan) -> TrackSpan {
 
 // Returns what's outstanding in a window of the clip, joined and in order.
 fn within(edit tx: Tx, clip_id: Int, window: TrackSpan) -> List<TrackSpan> {
-  tx.all<TrackSpan>("""
-    select {window.track}::text as track, lower(stretch) as start_ms, upper(stretch) as end_ms
+  parts_of(edit tx, clip_id, [window]).map(part => part.span)
+}
+
+// Returns what's outstanding in each span, under that span's index. A span's parts are joined and
+// in order, and are never joined to another span's.
+pub fn parts_of(edit tx: Tx, clip_id: Int, spans: [TrackSpan]) -> List<Numbered> {
+  tx.all<Numbered>("""
+    select span_index, withdrawn.track, lower(stretch) as start_ms, upper(stretch) as end_ms
     from (
-      select range_agg(int8range(start_ms, end_ms)) as spans
-      from {affected.withdrawn_parts(clip_id, window)} part) withdrawn
-    cross join (
-      select coalesce(range_agg(int8range(start_ms, end_ms)), int8multirange()) as spans
+      select span_index, track, range_agg(int8range(start_ms, end_ms)) as spans
+      from {affected.withdrawn_parts(clip_id, spans)} part group by span_index, track) withdrawn
+    cross join lateral (
+      select coalesce(range_agg(int8range(removed_span.start_ms, removed_span.end_ms)), int8multirange())
+        as spans
       from {access.removed_spans()}
-      where clip_id = {clip_id} and track = {window.track} and start_ms < {window.end_ms}
-        and start_ms >= (
-          select coalesce(max(start_ms), 0) from {access.removed_spans()}
-          where clip_id = {clip_id} and track = {window.track} and start_ms <= {window.start_ms})
-      ) removed
+      where removed_span.clip_id = {clip_id} and removed_span.track = withdrawn.track
+        and removed_span.start_ms < upper(withdrawn.spans)
+        and removed_span.start_ms >= (
+          select coalesce(max(removed_span.start_ms), 0) from {access.removed_spans()}
+          where removed_span.clip_id = {clip_id} and removed_span.track = withdrawn.track
+            and removed_span.start_ms <= lower(withdrawn.spans))) removed
     cross join lateral unnest(withdrawn.spans - removed.spans) stretch
-    order by start_ms
+    order by span_index, start_ms
     """)
 }
