@@ -13,7 +13,7 @@ import server/verbs { Verbs }
 import ./access { WithdrawalReader }
 import ./clips
 import ./lineage { Run }
-import ./spans { Ms, Span, Track, TrackSpan }
+import ./spans { Ms, Slack, Span, Track, TrackSpan }
 import ./withdrawals { Withdrawal }
 
 pub fn add_routes(edit router: http.Router<Text>) {
@@ -174,7 +174,7 @@ fn list_for_clip(_: Anyone, edit tx: Tx, id: Int, paging: Paging) -> Page<Affect
 pub data Numbered is Row { span_index: Int, span: TrackSpan }
 
 // These spans as rows, each with its index in the list.
-pub fn numbered(spans: [TrackSpan]) -> sql.Rows<Numbered> {
+fn numbered(spans: [TrackSpan]) -> sql.Rows<Numbered> {
   tracks = spans.map(span => span.track)
   (starts, ends) = (spans.map(span => span.start_ms), spans.map(span => span.end_ms))
   """
@@ -184,13 +184,21 @@ pub fn numbered(spans: [TrackSpan]) -> sql.Rows<Numbered> {
     """
 }
 
+// Each span less its edges. One that's all edge is left out.
+pub fn middles(spans: [TrackSpan], slack: Slack) -> sql.Rows<Numbered> {
+  """
+    select span_index, track, start_ms + {slack} as start_ms, end_ms - {slack} as end_ms
+    from {numbered(spans)} whole where end_ms - start_ms > {2 * slack}
+    """
+}
+
 // The part of a run that's within the span at `span_index`. It plays the range `passage` of its
 // origin, `shift` ms later than the origin does. `withdrawn` is the ranges withdrawn from that
 // origin.
 data Piece is Row { span_index: Int, track: Track, shift: Int, passage: Text, withdrawn: Text }
 
 // Each span is one range of the runs' key, and each origin's withdrawals are merged once.
-fn pieces(clip_id: Int, spans: [TrackSpan]) -> sql.Rows<Piece> {
+fn pieces(clip_id: Int, spans: sql.Rows<Numbered>) -> sql.Rows<Piece> {
   """
     select piece.*, origin.track, withdrawn.passages as withdrawn
     from (
@@ -199,7 +207,7 @@ fn pieces(clip_id: Int, spans: [TrackSpan]) -> sql.Rows<Piece> {
         array_agg(int8range(
           greatest(run.start_ms, span.start_ms) - run.shift,
           least(run.end_ms, span.end_ms) - run.shift)) as passages
-      from {numbered(spans)} span
+      from {spans} span
       cross join lateral (
         select run.*, run.start_ms - run.origin_start_ms as shift from {access.runs()}
         where run.clip_id = {clip_id} and run.track = span.track and run.start_ms < span.end_ms
@@ -219,11 +227,16 @@ fn pieces(clip_id: Int, spans: [TrackSpan]) -> sql.Rows<Piece> {
     """
 }
 
-// Returns the index of the first span that has a millisecond which holds no withdrawn material.
-// The spans have to lie within the clip.
-pub fn first_not_withdrawn(edit tx: Tx, clip_id: Int, spans: [TrackSpan]) -> Int? {
+// Returns the index of the first span whose middle has a millisecond which holds no withdrawn
+// material, or that's all edge and holds none at all. The spans have to lie within the clip.
+pub fn first_not_withdrawn(edit tx: Tx, clip_id: Int, spans: [TrackSpan], slack: Slack) -> Int? {
+  all_edge = numbered(spans).where("end_ms - start_ms <= {2 * slack}")
   tx.one<Int>("""
-    select span_index from {pieces(clip_id, spans)} piece where not withdrawn @> passage
+    select span_index from {pieces(clip_id, middles(spans, slack))} piece
+    where not withdrawn @> passage
+    union all
+    select span_index from {pieces(clip_id, all_edge)} piece
+    group by span_index having not bool_or(withdrawn && passage)
     order by span_index limit 1
     """)
 }
@@ -232,7 +245,7 @@ pub fn first_not_withdrawn(edit tx: Tx, clip_id: Int, spans: [TrackSpan]) -> Int
 pub fn withdrawn_parts(clip_id: Int, spans: [TrackSpan]) -> sql.Rows<Numbered> {
   """
     select span_index, track, lower(part) + shift as start_ms, upper(part) + shift as end_ms
-    from {pieces(clip_id, spans)} piece
+    from {pieces(clip_id, numbered(spans))} piece
     cross join lateral unnest(withdrawn * multirange(passage)) part
     """
 }

@@ -1398,6 +1398,127 @@ test "a withdrawal doesn't wait for a clip's last removal, and keeps the clip in
   })
 }
 
+// ## Cuts with slack
+
+fn cut(moderator: TestClient, clip_id: Int, spans: [TrackSpan], slack_ms: Int) -> Reply {
+  body = json.object().put("spans", spans).put("slack_ms", slack_ms).finish()
+  moderator.post("/clips/{clip_id}/removals", body)
+}
+
+// The status, with any code and the field that it's about.
+fn outcome_of(reply: Reply) -> Text {
+  if reply.status() <= 400 { return "{reply.status()}" }
+  "{refusal(reply)} {reply.text_at("field")}"
+}
+
+test "a moderator sends cuts that were made on whole frames" {
+  with_server(() => {
+    (ann, bo, mo) = (add_account("ann"), add_account("bo"), add_account("mo", :moderator))
+    s = publish(ann, [original(10_000)])
+    d = post_clip(bo, [original(6000)], [original(1010), excerpt(s, 2000, 6990)]).int_at("id")
+    w1 = withdraw(ann, s, :picture, 3000, 5000).int_at("id")
+    w2 = withdraw(ann, s, :picture, 6000, 6030).int_at("id")
+    at_first = [picture_at(2010, 4010), picture_at(5010, 5040)]
+    expect outstanding_in(d) == at_first
+
+    // The slack has to be enough, and a whole number up to 100.
+    long = picture_at(2000, 4034)
+    expect refusal(remove(mo, d, [long])) == "422 not_withdrawn"
+    for slack in [0, 23] {
+      expect refusal(cut(mo, d, [long], slack)) == "422 not_withdrawn"
+    }
+
+    for slack in ["-1", "101", "1.5", `"40"`, "null"] {
+      body = "\{\"spans\":[{json.encode(long)}],\"slack_ms\":{slack}}"
+      expect mo.post("/clips/{d}/removals", body).status() == 400
+    }
+
+    // Those that are refused change nothing.
+    expect refusal(cut(mo, d, [picture_at(4500, 4600)], 100)) == "422 not_withdrawn"
+    expect refusal(cut(mo, d, [picture_at(2000, 5067)], 100)) == "422 not_withdrawn"
+    expect outcome_of(cut(mo, d, [long, picture_at(4500, 4600)], 100))
+      == "422 not_withdrawn spans[1]"
+    expect refusal(cut(mo, d, [picture_at(5000, 6001)], 100)) == "422 past_end"
+    expect cut(mo, d, [long, picture_at(4033, 4100)], 100).status() == 400
+    expect outstanding_in(d) == at_first and removed_from(d).is_empty()
+
+    // A retry gets the first reply, and a repeat with no key is refused.
+    (first, again) = (cut(with_key(mo), d, [long], 24), cut(with_key(mo), d, [long], 24))
+    expect first.status() == 201 and again.status() == 201 and again.body == first.body
+    expect outstanding_in(d) == [picture_at(5010, 5040)]
+    expect whole_queue() == [(s, w1, 0, 2030), (d, w2, 0, 30)]
+    expect progress_of(w1) == [2, 4000, 1, 2000]
+    expect refusal(cut(mo, d, [long], 24)) == "409 already_removed"
+
+    // This one is all edge.
+    expect cut(mo, d, [picture_at(5000, 5067)], 40).status() == 201
+    expect whole_queue() == [(s, w1, 0, 2030)] and removed_from(d) == at_first
+    expect refusal(cut(mo, d, [picture_at(5000, 5067)], 40)) == "409 already_removed"
+
+    // Slack takes nothing from outside the span.
+    expect cut(mo, s, [picture_at(3010, 4990)], 40).status() == 201
+    expect outstanding_in(s)
+      == [picture_at(3000, 3010), picture_at(4990, 5000), picture_at(6000, 6030)]
+  })
+}
+
+test "a cut is refused for the first reason that any span gives, and names the first such span" {
+  with_server(() => {
+    remix = add_affected_clip()
+    expect remove(admin(), remix, [sound_at(30, 40), sound_at(60, 61)]).status() == 201
+
+    // With a slack of 5, a span of up to 10 ms is all edge.
+    (fine, all_removed, none_withdrawn) = (picture_at(15, 85), sound_at(30, 40), sound_at(10, 20))
+    (middle_removed, middle_not_withdrawn) = (sound_at(55, 66), sound_at(75, 86))
+    cases: List<(List<TrackSpan>, Text)> = [
+      ([all_removed, none_withdrawn, sound_at(70, 101)], "422 past_end spans[2].end_ms"),
+      ([sound_at(Int.max_value() - 1, Int.max_value())], "422 past_end spans[0].end_ms"),
+      ([fine, all_removed, none_withdrawn, middle_not_withdrawn], "422 not_withdrawn spans[2]"),
+      ([fine, all_removed, middle_not_withdrawn, none_withdrawn], "422 not_withdrawn spans[2]"),
+      ([sound_at(14, 25)], "422 not_withdrawn spans[0]"),
+      ([sound_at(80, 90)], "422 not_withdrawn spans[0]"),
+      ([fine, all_removed, middle_removed], "409 already_removed spans[1]"),
+      ([fine, middle_removed, all_removed], "409 already_removed spans[1]"),
+      ([sound_at(79, 89), sound_at(34, 55)], "409 already_removed spans[1]"),
+      ([sound_at(15, 36)], "409 already_removed spans[0]"),
+    ]
+
+    for (spans, reason) in cases { expect outcome_of(cut(admin(), remix, spans, 5)) == reason }
+    expect removed_from(remix) == [sound_at(30, 40), sound_at(60, 61)]
+
+    // Each of these is a millisecond from being refused.
+    spans = [sound_at(15, 35), sound_at(35, 55), sound_at(55, 65), sound_at(79, 89), fine]
+    expect cut(admin(), remix, spans, 5).status() == 201
+    expect outstanding_in(remix) == [sound_at(65, 79)]
+  })
+}
+
+test "a cut removes only what was outstanding, so an edge that's withdrawn later is outstanding" {
+  with_server(() => {
+    ann = add_account("ann")
+    song = publish(ann, [original(1000)])
+    for (start, end) in [(90, 110), (120, 130), (150, 400)] {
+      expect withdraw(ann, song, :sound, start, end).status() == 201
+    }
+
+    earlier = remove(admin(), song, [sound_at(350, 360)]).int_at("id")
+    id = cut(admin(), song, [sound_at(100, 300), sound_at(300, 450)], 100).int_at("id")
+    expect removals_of(song).map(removed => (removed.span.value, removed.removal_id)) == [
+      (sound_at(100, 110), id),
+      (sound_at(120, 130), id),
+      (sound_at(150, 300), id),
+      (sound_at(300, 350), id),
+      (sound_at(350, 360), earlier),
+      (sound_at(360, 400), id),
+    ]
+
+    later = withdraw(ann, song, :sound, 100, 450).int_at("id")
+    expect outstanding_in(song)
+      == [sound_at(90, 100), sound_at(110, 120), sound_at(130, 150), sound_at(400, 450)]
+    expect progress_of(later) == [1, 350, 1, 80] and whole_queue() == [(song, 1, 90, 0)]
+  })
+}
+
 // ## Every route
 
 fn set_up_creator(name: Str) -> Customer {

@@ -13,7 +13,8 @@ import ./affected
 import ./clips { Clip }
 import ./database
 import ./holdings
-import ./spans { TrackSpan }
+import ./outstanding
+import ./spans { Slack, Track, TrackSpan }
 
 pub fn add_routes(edit router: http.Router<Text>) {
   router.with(
@@ -39,30 +40,35 @@ fn are_apart(spans: [TrackSpan]) -> Bool {
   true
 }
 
-data NewRemoval is Json { spans: Spans }
+data NewRemoval is Json { spans: Spans, slack_ms: Slack = 0 }
 data Removal is Json, Row { id: Int, clip_id: Int, moderator_id: Int, removed_at: Moment }
 
 fn remove(moderator: Moderator, edit tx: Tx, id: Int, new: NewRemoval) -> Created<Removal> {
-  // What's saved is what was sent. It lies within the clip, and all of it was found to be
-  // withdrawn.
-  claim before save(_, _, clip_id, spans) {
+  // What was sent lies within the clip, and all of each middle was found to be withdrawn.
+  claim before save(_, _, clip_id, _) {
     clip_id == id
-      and spans == new.spans
       and last clips.get(_, id) returned clip
-      and every span in spans { span.end_ms <= clip.duration_ms }
-      and last affected.first_not_withdrawn(_, id, new.spans) returned none
+      and every span in new.spans { span.end_ms <= clip.duration_ms }
+      and last affected.first_not_withdrawn(_, id, new.spans, new.slack_ms) returned none
   }
 
-  // None of it was found in an earlier removal, by a search that began once it had the lock.
-  claim before first_removed(_, _, _) { hold_off_removals(_, id) returned _ }
-  claim before save(_, _, _, _) { last first_removed(_, id, new.spans) returned none }
+  // No middle was found in an earlier removal, by a search that began once it had the lock.
+  claim before first_removed(_, _, _, _) { hold_off_removals(_, id) returned _ }
+  claim before save(_, _, _, _) {
+    last first_removed(_, id, new.spans, new.slack_ms) returned none
+  }
+
+  // With no slack, what's saved is what was sent.
+  claim before save(_, _, _, spans) {
+    if new.slack_ms == 0 { spans == new.spans }
+  }
 
   database.skip_compiling(edit tx)
   check_within(clips.get(edit tx, id), new.spans)
-  check_withdrawn(edit tx, id, new.spans)
+  check_withdrawn(edit tx, id, new.spans, new.slack_ms)
   hold_off_removals(edit tx, id)
-  check_not_removed(edit tx, id, new.spans)
-  Created(save(edit tx, moderator, id, new.spans))
+  parts = parts_to_remove(edit tx, id, new.spans, new.slack_ms)
+  Created(save(edit tx, moderator, id, parts))
 }
 
 fn check_within(clip: Clip, spans: Spans) {
@@ -71,8 +77,8 @@ fn check_within(clip: Clip, spans: Spans) {
 }
 
 // This needs no lock, since what's withdrawn stays withdrawn.
-fn check_withdrawn(edit tx: Tx, clip_id: Int, spans: Spans) {
-  index = affected.first_not_withdrawn(edit tx, clip_id, spans) else return
+fn check_withdrawn(edit tx: Tx, clip_id: Int, spans: Spans, slack: Slack) {
+  index = affected.first_not_withdrawn(edit tx, clip_id, spans, slack) else return
   refusal = error.new(422, "Some of that span holds no withdrawn material.", code: "not_withdrawn")
   fail error.with_field(refusal, "spans[{index}]")
 }
@@ -84,17 +90,39 @@ fn hold_off_removals(edit tx: Tx, clip_id: Int) {
   )
 }
 
-fn check_not_removed(edit tx: Tx, clip_id: Int, spans: Spans) {
-  index = first_removed(edit tx, clip_id, spans) else return
-  refusal = error.conflict("Some of that span is removed already.", code: "already_removed")
-  fail error.with_field(refusal, "spans[{index}]")
+// Returns what's outstanding in spans that have passed `check_withdrawn`. Only that is saved, since
+// the rest of an edge was never withdrawn, or is in an earlier removal.
+fn parts_to_remove(edit tx: Tx, clip_id: Int, spans: Spans, slack: Slack) -> List<TrackSpan> {
+  removed_index = first_removed(edit tx, clip_id, spans, slack)
+  if slack == 0 {
+    index = removed_index else return spans
+    fail already_removed(index)
+  }
+
+  // A span before that one may have nothing outstanding, and is then the first to be refused. Their
+  // middles are whole, so none has over 101 parts.
+  earlier = spans[..removed_index else spans.size]
+  parts = outstanding.parts_of(edit tx, clip_id, earlier)
+  with_parts = Set.of(parts.map(part => part.span_index))
+  for index, _ in earlier {
+    if not with_parts.has(index) { fail already_removed(index) }
+  }
+
+  if removed_index is some(index) { fail already_removed(index) }
+
+  parts.map(part => part.span)
 }
 
-// Returns the index of the first span that has a removed millisecond. Removed spans never overlap,
-// so of those that start before a span's end, the last ends latest.
-fn first_removed(edit tx: Tx, clip_id: Int, spans: Spans) -> Int? {
+fn already_removed(index: Int) -> error.Error {
+  refusal = error.conflict("Some of that span is removed already.", code: "already_removed")
+  error.with_field(refusal, "spans[{index}]")
+}
+
+// Returns the index of the first span whose middle has a removed millisecond. Removed spans never
+// overlap, so of those that start before a middle's end, the last ends latest.
+fn first_removed(edit tx: Tx, clip_id: Int, spans: Spans, slack: Slack) -> Int? {
   tx.one<Int>("""
-    select span_index from {affected.numbered(spans)} span
+    select span_index from {affected.middles(spans, slack)} span
     where span.start_ms < (
       select removed_span.end_ms from {access.removed_spans()}
       where removed_span.clip_id = {clip_id} and removed_span.track = span.track
@@ -107,8 +135,8 @@ fn first_removed(edit tx: Tx, clip_id: Int, spans: Spans) -> Int? {
 data SpanRow is Row { removal_id: Int, clip_id: Int, span: TrackSpan }
 
 // It's dated once it has been checked. A withdrawal may have come since the transaction's now().
-fn save(edit tx: Tx, moderator: Moderator, clip_id: Int, spans: Spans) -> Removal {
-  // Each span is saved as it was sent, under this clip.
+fn save(edit tx: Tx, moderator: Moderator, clip_id: Int, spans: [TrackSpan]) -> Removal {
+  // Each span is saved as it was given, under this clip.
   claim before Tx.insert_all<access.RemovedSpans, sql.Everyone, SpanRow>(_, _, saved, _) {
     saved.size == spans.size
       and every i, added in saved { added.clip_id == clip_id and added.span == spans[i] }
@@ -127,7 +155,8 @@ fn save(edit tx: Tx, moderator: Moderator, clip_id: Int, spans: Spans) -> Remova
     """))
   rows = spans.map(span => SpanRow { removal_id: removal.id, clip_id, span })
   _ = tx.insert_all(access.removed_spans_to_add(moderator), rows)
-  holdings.refresh(edit tx, clip_id, spans.map(span => span.track))
+  tracks = Track.all.filter(track => spans.any(span => span.track == track))
+  holdings.refresh(edit tx, clip_id, tracks)
   removal
 }
 
