@@ -1519,6 +1519,25 @@ test "a cut removes only what was outstanding, so an edge that's withdrawn later
   })
 }
 
+test "of cuts that are sent at once, none is accepted whose middle another has taken some of" {
+  with_server(() => {
+    remix = add_affected_clip()
+    set_peer("sql", :slow(10ms))
+
+    // Each of these has an edge in the other's middle, though their middles don't meet.
+    rivals = [sound_at(15, 53), sound_at(47, 85)]
+    outcomes = tasks.map(rivals, span => outcome_of(cut(admin(), remix, [span], 5)))
+    expect outcomes.sorted() == ["201", "409 already_removed spans[0]"]
+    expect removed_from(remix)
+      == [if outcomes[0] == "201" { sound_at(20, 53) } else { sound_at(47, 80) }]
+
+    // These share only their edges, which go to one of them.
+    neighbors = [picture_at(15, 52), picture_at(47, 85)]
+    expect tasks.map(neighbors, span => cut(admin(), remix, [span], 5).status()) == [201, 201]
+    expect time_on(:picture, removed_from(remix)) == 60 and progress_of(2) == [2, 90, 1, 30]
+  })
+}
+
 // ## Every route
 
 fn set_up_creator(name: Str) -> Customer {
@@ -1796,13 +1815,17 @@ fn Model.is_removed(self, id: Int, track: Track, at: Int) -> Bool {
   })
 }
 
+fn Model.is_outstanding(self, id: Int, track: Track, at: Int) -> Bool {
+  @is_withdrawn(id, track, at) and not @is_removed(id, track, at)
+}
+
 fn times_in(start: Int, end: Int) -> List<Int> { List.filled_by(end - start, i => start + i) }
 
 fn Model.outstanding(self, id: Int) -> List<TrackSpan> {
   var found = List<TrackSpan>()
   for track in [Track.sound, :picture] {
     for at in 0..@clips[id].sound.size {
-      if not @is_withdrawn(id, track, at) or @is_removed(id, track, at) { continue }
+      if not @is_outstanding(id, track, at) { continue }
 
       if found.last() is some(last) and last.track == track and last.end_ms == at {
         found[found.size - 1].end_ms = at + 1
@@ -1837,14 +1860,46 @@ fn Model.queue(self) -> List<Queued> {
   waiting.sorted_by(item => (item.1, item.0))
 }
 
-// The status that a removal should get, with any code.
-fn Model.verdict(self, id: Int, spans: [TrackSpan]) -> Str {
+fn middle_of(span: TrackSpan, slack: Int) -> List<Int> {
+  times = times_in(span.start_ms, span.end_ms)
+  times.filter(at => not times.first_items(slack).has(at) and not times.last_items(slack).has(at))
+}
+
+// The index of the first span that has a millisecond in its middle which isn't `is_fit`, or has
+// none that is.
+fn first_unfit(spans: [TrackSpan], slack: Int, is_fit: fn(Track, Int) -> Bool) -> Int? {
+  spans.find_where(span => {
+    middle_of(span, slack).any(at => not is_fit(span.track, at))
+      or not times_in(span.start_ms, span.end_ms).any(at => is_fit(span.track, at))
+  })
+}
+
+// The status that a removal should get, with any code and field.
+fn Model.verdict(self, id: Int, spans: [TrackSpan], slack: Int) -> Text {
   times = spans.flat_map(span => times_in(span.start_ms, span.end_ms).map(at => (span.track, at)))
   if times.is_empty() or Set.of(times).size < times.size { return "400" }
-  if times.any(((_, at)) => at >= @clips[id].sound.size) { return "422 past_end" }
-  if times.any(((track, at)) => not @is_withdrawn(id, track, at)) { return "422 not_withdrawn" }
-  if times.any(((track, at)) => @is_removed(id, track, at)) { return "409 already_removed" }
+  if spans.find_where(span => span.end_ms > @clips[id].sound.size) is some(index) {
+    return "422 past_end spans[{index}].end_ms"
+  }
+
+  if first_unfit(spans, slack, (track, at) => @is_withdrawn(id, track, at)) is some(index) {
+    return "422 not_withdrawn spans[{index}]"
+  }
+
+  if first_unfit(spans, slack, (track, at) => @is_outstanding(id, track, at)) is some(index) {
+    return "409 already_removed spans[{index}]"
+  }
+
   "201"
+}
+
+// What's outstanding in this span.
+fn Model.dealt_with_by(self, id: Int, span: TrackSpan) -> List<TrackSpan> {
+  @outstanding(id).filter_map(other => {
+    (start_ms, end_ms) = (max(span.start_ms, other.start_ms), min(span.end_ms, other.end_ms))
+    if other.track != span.track or start_ms >= end_ms { return none }
+    TrackSpan { ..span, start_ms, end_ms }
+  })
 }
 
 fn draw_within(edit rng: random.Rng, span: TrackSpan) -> TrackSpan {
@@ -1875,10 +1930,32 @@ fn Model.try_removing(edit self, edit rng: random.Rng) {
   }
 
   rng.shuffle(edit spans)
-  reply = remove(admin(), id, spans)
-  outcome = if reply.status() > 400 { refusal(reply) } else { "{reply.status()}" }
-  expect outcome == @verdict(id, spans)
+  outcome = outcome_of(remove(admin(), id, spans))
+  expect outcome == @verdict(id, spans, 0)
   if outcome == "201" { @removed.append(spans.map(span => (id, span))) }
+}
+
+// It splits each track of a clip anywhere, and sends a few of the pieces with some slack.
+fn Model.try_cutting(edit self, edit rng: random.Rng, id: Int) {
+  var spans = List<TrackSpan>()
+  for track in Track.all {
+    var start_ms = 0
+    while start_ms < @clips[id].sound.size {
+      end_ms = start_ms + 1 + rng.below(@clips[id].sound.size - start_ms)
+      spans.push(TrackSpan { track, start_ms, end_ms })
+      start_ms = end_ms
+    }
+  }
+
+  rng.shuffle(edit spans)
+  spans.truncate(1 + rng.below(3))
+  slack = rng.below(4)
+  outcome = outcome_of(cut(admin(), id, spans, slack))
+  expect outcome == @verdict(id, spans, slack)
+  if outcome != "201" { return }
+
+  parts = spans.flat_map(span => @dealt_with_by(id, span))
+  @removed.append(parts.map(part => (id, part)))
 }
 
 fn Model.take_a_turn(edit self, edit rng: random.Rng, clients: [TestClient]) {
@@ -1946,5 +2023,23 @@ test "removals, the queue and progress agree with the model" (seed: SomeSeeds) {
     model.expect_none_missed(edit rng, clients)
     model.expect_removals()
     model.expect_affected()
+  })
+}
+
+test "cuts with slack agree with the model" (seed: SomeSeeds) {
+  set_time_limit(10m)
+  with_server(() => {
+    clients = model_creators.map(name => add_account(name))
+    var model = Model {}, rng = random.new(seed)
+    for _ in 0..5 { model.try_publishing(edit rng, clients) }
+    for _ in 0..8 {
+      model.try_withdrawing(edit rng, clients)
+      for item in model.queue() {
+        for _ in 0..3 { model.try_cutting(edit rng, item.0) }
+      }
+    }
+
+    expect whole_queue() == model.queue()
+    model.expect_removals()
   })
 }

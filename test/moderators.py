@@ -5,6 +5,8 @@ from concurrent.futures import ThreadPoolExecutor
 
 from service import excerpt, original, running, span
 
+SLACK = 4
+
 
 def milliseconds(spans):
     return sorted(at for item in spans for at in range(item["start_ms"], item["end_ms"]))
@@ -30,6 +32,21 @@ def moderate(server, clip_id, seed):
     return accepted
 
 
+def cut_loosely(server, clip_id, seed):
+    """Sends cuts with slack, and returns each that was accepted under its removal's id."""
+    rng = random.Random(seed)
+    accepted = {}
+    for _ in range(8):
+        start_ms = rng.randrange(185)
+        cut = span("sound", start_ms, start_ms + rng.randint(1, 15))
+        status, reply = server.try_removing(clip_id, [cut], slack_ms=SLACK)
+        if status == 201:
+            accepted[reply["id"]] = cut
+        else:
+            assert (status, reply["code"]) in [(409, "already_removed"), (422, "not_withdrawn")]
+    return accepted
+
+
 with running(0) as first, running(1) as second, ThreadPoolExecutor(6) as pool:
     ann = first.add_creator("ann")
     for turn in range(15):
@@ -49,3 +66,24 @@ with running(0) as first, running(1) as second, ThreadPoolExecutor(6) as pool:
         assert waiting.get(loop) == (len(outstanding) or None)
         progress = second.get(f"/withdrawals/{withdrawal['id']}")
         assert progress["outstanding_ms"] == 80 + len(outstanding)
+
+    for turn in range(15):
+        song = first.publish(ann, [original(100)])
+        loop = first.publish(ann, [excerpt(song, 0, 100)] * 2)
+        first.withdraw(ann, song, "sound", 0, 60)
+        servers = [first, second] * 3
+        working = [pool.submit(cut_loosely, servers[i], loop, 6 * turn + i) for i in range(6)]
+        for end_ms in (70, 80):
+            second.withdraw(ann, song, "sound", 0, end_ms)
+
+        cuts = {id: cut for moderator in working for id, cut in moderator.result().items()}
+        removed = second.items(f"/clips/{loop}/removals?limit=1000")
+        outstanding = first.items(f"/clips/{loop}/outstanding?limit=1000")
+        assert milliseconds(removed + outstanding) == [*range(0, 80), *range(100, 180)]
+        assert cuts and set(cuts) == {item["removal_id"] for item in removed}
+
+        # Each removal has all of its cut's middle, and nothing from outside the cut.
+        for id, cut in cuts.items():
+            own = set(milliseconds(item for item in removed if item["removal_id"] == id))
+            middle = range(cut["start_ms"] + SLACK, cut["end_ms"] - SLACK)
+            assert set(middle) <= own <= set(milliseconds([cut]))

@@ -71,8 +71,9 @@ class Server:
         assert status == 201, (status, reply)
         return reply["id"]
 
-    def try_removing(self, clip_id, spans):
-        return self.call("POST", f"/clips/{clip_id}/removals", {"spans": spans}, ADMIN_TOKEN)
+    def try_removing(self, clip_id, spans, **more):
+        body = {"spans": spans, **more}
+        return self.call("POST", f"/clips/{clip_id}/removals", body, ADMIN_TOKEN)
 
     def remove(self, clip_id, spans):
         for at in range(0, len(spans), 1000):
