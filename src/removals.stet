@@ -17,8 +17,10 @@ import ./outstanding
 import ./spans { Slack, Track, TrackSpan }
 
 pub fn add_routes(edit router: http.Router<Text>) {
+  // With slack, a removal can have 101,000 parts to save, which may take longer than the usual 30
+  // s.
   router.with(
-    http.Options { max_body: 1 << 20 },
+    http.Options { max_body: 1 << 20, time_limit: 2m },
     group => group.change("POST /clips/:id/removals", remove),
   )
   router.query("GET /clips/:id/removals", list_removed)

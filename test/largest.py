@@ -128,12 +128,23 @@ def most_outstanding(server):
         progress = server.get(f"/withdrawals/{withdrawal['id']}")
         assert (progress["affected_ms"], progress["outstanding_ms"]) == (11_001, 10_501)
 
+    # Each has a middle of one withdrawn millisecond, and 50 more in each edge.
+    cuts = [span("picture", at, at + 201) for at in range(0, HOUR, 3600)]
+    with timed("remove 101,000 more, by 1,000 cuts with the most slack"):
+        status, reply = server.try_removing(loop, cuts, slack_ms=100)
+        assert status == 201, (status, reply)
+    with timed("refuse those cuts again, and read what's left"):
+        status, reply = server.try_removing(loop, cuts, slack_ms=100)
+        assert (status, reply["code"]) == (409, "already_removed")
+        picture_ms = HOUR // 2 - 500 - 101_000
+        assert waiting() == (HOUR // 2 - 500, picture_ms)
+
     server.withdraw(flo, song, "sound", 0, 360)
     with timed("list the sound's spans once they're long, and remove them"):
         spans = server.get(f"/clips/{loop}/outstanding?limit=501")["items"]
         assert spans[-1] == span("sound", times[-1] + 1, HOUR)
         server.remove(loop, spans)
-        assert waiting() == (0, HOUR // 2 - 500)
+        assert waiting() == (0, picture_ms)
 
 
 with running() as server:

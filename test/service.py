@@ -32,7 +32,7 @@ class Server:
             headers["authorization"] = f"Bearer {token}"
         if key:
             headers["idempotency-key"] = key
-        with contextlib.closing(http.client.HTTPConnection("127.0.0.1", self.port, 60)) as link:
+        with contextlib.closing(http.client.HTTPConnection("127.0.0.1", self.port, 130)) as link:
             link.request(method, path, None if body is None else json.dumps(body), headers)
             reply = link.getresponse()
             return reply.status, json.load(reply), reply.headers
