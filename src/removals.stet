@@ -65,6 +65,17 @@ fn remove(moderator: Moderator, edit tx: Tx, id: Int, new: NewRemoval) -> Create
     if new.slack_ms == 0 { spans == new.spans }
   }
 
+  // With slack, it's all that was found outstanding in those spans once it had the lock, and
+  // nothing else. Each of them had some.
+  claim before outstanding.parts_of(_, _, _) { hold_off_removals(_, id) returned _ }
+  claim before save(_, _, _, spans) {
+    if new.slack_ms > 0 {
+      last outstanding.parts_of(_, id, new.spans) returned found
+        and spans == found.map(part => part.span)
+        and every index in 0..new.spans.size { found.any(part => part.span_index == index) }
+    }
+  }
+
   database.skip_compiling(edit tx)
   check_within(clips.get(edit tx, id), new.spans)
   check_withdrawn(edit tx, id, new.spans, new.slack_ms)
@@ -149,6 +160,11 @@ fn save(edit tx: Tx, moderator: Moderator, clip_id: Int, spans: [TrackSpan]) -> 
     after Tx.insert_all<access.RemovedSpans, sql.Everyone, SpanRow>(_, _, _, _) returned _ {
       holdings.refresh(_, clip_id, _) returned _
     }
+  }
+
+  // That covers each track that has a span.
+  claim before holdings.refresh(_, _, refreshed) {
+    every span in spans { refreshed.has(span.track) }
   }
 
   removal = row.required(tx.execute_one<Removal>("""
