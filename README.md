@@ -56,6 +56,13 @@ Mo mutes that elsewhere, and records it by sending back the list's `items`. Ann 
     get $MO /queue                   # only clip 2
     get $ANN /withdrawals/1          # 1000 of 4000 ms is outstanding, in 1 of 2 clips
 
+The dance's sound has to go from 3000 to 4000, but a video editor cuts on whole frames, and Mo's cut began one early. With `slack_ms`, up to that much of each end of a span needn't be outstanding. Use a frame's length, rounded up: 34 at 30 frames a second.
+
+    post $MO /clips/2/removals '{"slack_ms": 34,
+      "spans": [{"track": "sound", "start_ms": 2966, "end_ms": 4000}]}'
+    get $MO /clips/2/removals        # 3000 to 4000, which is what was outstanding in the cut
+    get $MO /queue                   # empty
+
 ## Routes
 Times are whole milliseconds, and a span includes its start but not its end. A `track` is `sound` or `picture`.
 
@@ -75,8 +82,8 @@ Times are whole milliseconds, and a span includes its start but not its end. A `
 | `GET /withdrawals/:id/affected` | Moderators, and its creator | Every span that it reaches, in the clip itself and in each descendant, removed or not |
 | `GET /queue` | Moderators | Each clip that has anything outstanding, with its `sound_ms` and `picture_ms`. It's ordered by `withdrawal_id`, the oldest that has something outstanding in the clip, and then by the older clip |
 | `GET /clips/:id/outstanding` | Moderators | The clip's withdrawn spans that are in no removal, joined where they overlap or touch. Sound comes first, and each track is in time order |
-| `POST /clips/:id/removals` | Moderators | Records that `spans` were muted or blanked. They may touch, but not overlap |
-| `GET /clips/:id/removals` | Moderators | Each removed span as it was sent, with who removed it and when, in the same order |
+| `POST /clips/:id/removals` | Moderators | Records that `spans` were muted or blanked. They may touch, but not overlap. A span's first and last `slack_ms` (0 to 100, and 0 if left out) are its edges. All of the rest has to be outstanding, and so does at least one millisecond of the span |
+| `GET /clips/:id/removals` | Moderators | Each removed span, with who removed it and when, in the same order. One with no slack is as it was sent. One with slack is listed as the parts of it that were outstanding |
 | `GET /healthz` | Anyone | Whether the server is ready. It doesn't ask the database |
 
 - A list has up to 1,000 `items`, or `?limit=` of them. If it has a `next`, pass that as `?after=` for more.
@@ -94,8 +101,9 @@ Times are whole milliseconds, and a span includes its start but not its end. A `
 - A write that's already on its way may finish just after its token is replaced.
 - A page of a withdrawal's spans takes longer the more its source has been reused.
 - A removal has up to 1,000 spans. A clip's removals take turns, and on the largest clip each takes about half a second, or more once it has very many removed spans.
+- With slack, a span can have up to 101 parts, if its edges hold many withdrawn slivers. A removal of 1,000 such spans takes about 12 s, or 35 s once the clip has nearly two million removed spans. A removal is given up after two minutes.
 - Each copy of the server works on eight requests for the queue, outstanding spans or removals at once, which leaves half of its 16 connections for others. The rest wait, and get 503 after 30 s.
-- A page of the queue takes longer with each clip that plays any of a withdrawn-from track, once for each such track, even after it's dealt with. For 20,000 remixes of a song it takes about 0.2 s, and up to 0.9 s if each has 200 rows or the song has 200 withdrawals. It can pass a second if each of them mixes many withdrawn originals, or if the page has many large clips.
+- A page of the queue takes longer with each clip that plays any of a withdrawn-from track, once for each such track, even after it's dealt with. For 20,000 remixes of a song it takes about 0.2 s, and up to 0.9 s if each has 200 rows or the song has 200 withdrawals. It can pass a second if each of them mixes many withdrawn originals, or if the page has many large clips, or clips with hundreds of thousands of removed spans.
 - A withdrawal's progress takes longer the more its source has been reused: under 0.1 s for 20,000 remixes of three excerpts, and 0.7 s if each plays the track in 99 runs, so with nearly 200 it can pass a second.
 
 ## What's proved, and what's tested
@@ -108,7 +116,7 @@ The numbers are those of the rules in NOTES.md. A proof knows which statements a
 - **Who withdraws (5).** No route saves a withdrawal unless the same transaction has loaded that clip and found the caller to be its creator. The passage that it's told to save is the one that was asked for. Signing in, and the SQL that loads the clip and saves the passage, are only tested.
 - **Timelines (6).** Publishing succeeds only if both tracks were sent to be saved and traced, as they were registered, under the id in the reply. A row that records a segment reads back as that segment.
 - **Hourly counts (8).** On its way to being published, a clip uses up no count but one of clips, and a withdrawal none but one of withdrawals. Whose count that is, its size, and what's used up by a request that's refused before its handler runs, are only tested.
-- **Removals (10).** No route saves a removal's spans unless they lie within the clip, a search found no millisecond of them that isn't withdrawn, and another found none that's removed, after the clip's lock was taken. The spans that are sent to be saved are those of the request, and a request's spans count as overlapping only if they share a millisecond. That the searches miss nothing, and that the lock makes removals take turns, are only tested.
+- **Removals (10, 12, 13).** No route saves a removal unless the request's spans lie within the clip, a search found no millisecond of their middles that isn't withdrawn, and another found none that's removed, after the clip's lock was taken. With no slack, the spans that are sent to be saved are those of the request. With slack, they're exactly what a third search, also after the lock, found outstanding in them, and it found some in each. A request's spans count as overlapping only if they share a millisecond. Working out a span's middle, that the searches find all that they should and no more, and that the lock makes removals take turns, are only tested.
 
 **Checked by the database at each commit,** whichever program writes:
 - A clip's segments cover each of its tracks exactly once, and so do its runs (1, 6). It doesn't check that the runs agree with the segments.
@@ -125,7 +133,8 @@ The numbers are those of the rules in NOTES.md. A proof knows which statements a
 **Only tested:**
 - On random histories, the server agrees with a model that keeps every millisecond. That covers origins, trails, credits and their order, affected spans and where they're split, a withdrawal's `borrowed`, and which clips and withdrawals are accepted.
 - The model also agrees on which removals are accepted, what's outstanding, the queue and its order, and each withdrawal's progress (10, 11). Paging the queue misses no clip while others remove and withdraw.
-- When moderators work on one clip through two copies of the server, while more is withdrawn, each withdrawn millisecond ends up outstanding or in one removal, and the queue agrees (10, 11).
+- It agrees on cuts with slack too: which are accepted, which span a refusal names, and what each removes (10, 12, 13).
+- When moderators work on one clip through two copies of the server, while more is withdrawn, each withdrawn millisecond ends up outstanding or in one removal, and the queue agrees (10, 11). Each cut with slack that's accepted has all of its middle to itself, and removes nothing outside its span (12).
 - Withdrawals from before there were removals are in the queue.
 - A withdrawal is prompt behind 100 removals, or one that's slow to commit (8).
 - With 20,000 ordinary clips waiting or dealt with, a page of the queue and a withdrawal's progress take under a second. slow/backlog.py tries four kinds of backlog, and the gate doesn't run it.
