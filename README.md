@@ -107,16 +107,19 @@ Times are whole milliseconds, and a span includes its start but not its end. A `
 - A withdrawal's progress takes longer the more its source has been reused: under 0.1 s for 20,000 remixes of three excerpts, and 0.7 s if each plays the track in 99 runs, so with nearly 200 it can pass a second.
 
 ## What's proved, and what's tested
-The numbers are those of the rules in NOTES.md. A proof knows which statements are sent, but not what their SQL does, so each says where it stops. None says that a valid request is accepted, which is only tested.
+The numbers are those of the rules in NOTES.md. Only part of each rule is proved, because the proofs stop at the database. They cover what the program asks it, in what order, and what it does with the answers. That each search finds the right rows, that each save stores what it was given, and that the locks make requests take turns, are only tested. So are signing in, and that a valid request is accepted.
 
 **Proved:**
-- **Origins (1).** Given the footage that was found for each excerpt, the runs that are sent to be saved leave no gap or overlap, and give each millisecond the origin of the moment that it shows. Finding that footage is only tested.
-- **Spans (3).** Given a run and a withdrawn passage of its origin, the marked span is exactly the milliseconds that play the passage. A run ends only where its origin jumps. Finding the runs that a withdrawal reaches is only tested.
-- **Reuse (4).** Only publishing saves runs, and it succeeds only if it then takes the lock, looks for withdrawn material in that clip, and finds none. No route saves a withdrawal without taking the lock in the same transaction. That the search misses nothing, and that the two functions which take the lock really make them take turns, are only tested.
-- **Who withdraws (5).** No route saves a withdrawal unless the same transaction has loaded that clip and found the caller to be its creator. The passage that it's told to save is the one that was asked for. Signing in, and the SQL that loads the clip and saves the passage, are only tested.
-- **Timelines (6).** Publishing succeeds only if both tracks were sent to be saved and traced, as they were registered, under the id in the reply. A row that records a segment reads back as that segment.
-- **Hourly counts (8).** On its way to being published, a clip uses up no count but one of clips, and a withdrawal none but one of withdrawals. Whose count that is, its size, and what's used up by a request that's refused before its handler runs, are only tested.
-- **Removals (10, 12, 13).** No route saves a removal unless the request's spans lie within the clip, a search found no millisecond of their middles that isn't withdrawn, and another found none that's removed, after the clip's lock was taken. With no slack, the spans that are sent to be saved are those of the request. With slack, they're exactly what a third search, also after the lock, found outstanding in them, and it found some in each. A request's spans count as overlapping only if they share a millisecond. Working out a span's middle, that the searches find all that they should and no more, and that the lock makes removals take turns, are only tested.
+- **Origins (1).** Each millisecond of a new clip is given exactly one origin: the clip itself if it's original, or else the origin that was found for the moment that it excerpts. A stretch that plays on unbroken from its original is never split in two.
+- **Affected spans (3).** In the two `affected` lists, each stretch that was found is trimmed to exactly the milliseconds that play the withdrawn passage. This doesn't cover outstanding spans, the queue or a withdrawal's progress, which are worked out separately and are only tested.
+- **Reuse (4).** A clip is published only if a search of it finds no withdrawn material. The clip takes a lock before that search, and every withdrawal takes one before it's saved, so that the two take turns.
+- **Who withdraws (5).** A withdrawal is saved only if the caller was found to be the clip's creator, and it's of the passage that they asked for.
+- **Timelines (6).** A clip is published only if both of its tracks are saved and traced as they were registered, under the id in the reply. Each saved segment reads back as it was registered.
+- **Hourly counts (8).** As a request is let in, a clip isn't counted as a withdrawal, nor a withdrawal as a clip. The rest is only tested: that each try counts once and against its own account, the limit of 2,000, what a refused try uses up, and that a withdrawal is prompt.
+- **Removals (10, 12, 13).** A removal is saved only if its spans lie within the clip, and searches find that all of each span's middle is withdrawn and none of it is removed. Working out the middle is only tested.
+  - With no slack, the spans are saved as they were sent. With slack, what's saved is exactly what was found outstanding in them, and each had some.
+  - It takes the clip's lock before it looks for what's removed or outstanding.
+  - Two spans of a request count as overlapping exactly when they share a millisecond of one track.
 
 **Checked by the database at each commit,** whichever program writes:
 - A clip's segments cover each of its tracks exactly once, and so do its runs (1, 6). It doesn't check that the runs agree with the segments.
