@@ -1,5 +1,42 @@
 # Reviews
 
+## 2027-01-07, of 121efac
+This looked where the review below didn't: the queue on a database in use, upgrades, restores and a failing database. The code is the same, so that review's bugs still stand. No wrong answer, lost data or panic was found. Both new bugs leave moderators with no queue. The times are from four cores and Postgres 15, with its default autovacuum.
+
+### Bugs
+**1. Clips that hold nothing withdrawn can put the queue out of use for good.**
+- Input:
+  1. Publish 99 originals of 1,000 ms, and a medley that plays 0 to 100 of each, on both tracks.
+  2. Withdraw 900 to 1,000 of each original, on both tracks, and remove those spans. The queue is now empty, and the medley was never in it.
+  3. Repost the whole medley 40,000 times, as one excerpt a track. These are ordinary clips, of 200 rows. I used 20 accounts, but the limits let one account do it in 20 hours.
+  4. Ask for `GET /queue`.
+- Right answer: 200, with no items. The ticket for the queue (b1c4922) asked for under a second with 20,000 ordinary clips. README.md warns that with such clips it "can pass a second", but not that it stops answering.
+- What it did: the empty queue took 1 s after 2,000 reposts, 9 s after 10,000, and 18 s after 20,000. After 40,000 it gave 504 at 30 s, even with `?limit=1`, and even after `vacuum analyze holding`. There's nothing left for a moderator to remove, and no clip can be erased.
+
+**2. After one song has been remixed a lot, withdrawals from unrelated clips make the queue 100 times slower, and then stop it.**
+- Input, on a fresh database:
+  1. Publish a song of 200,000 ms, and 20,000 remixes that are each three random 5,000 ms excerpts of it, on both tracks. Those are the `remixes` of slow/backlog.py.
+  2. Withdraw the song's sound from 0 to 100,000, and wait 70 s. `GET /queue` takes 0.08 s.
+  3. Another creator publishes 1,000 originals of 1,000 ms, and withdraws both tracks of each. Nobody has remixed those.
+  4. Ask for `GET /queue`.
+- Right answer: well under a second. README.md gives about 0.2 s for 20,000 remixes of a song, and the ticket asked for under a second. These clips are none of README.md's exceptions.
+- What it did: it took 2 s after 250 of those originals, and 8 s after all 1,000, even with `?limit=1`. It still took 6 to 8 s two minutes later, and after a restart. With 40,000 remixes it took 17 s, and from 2,000 originals on, every try got 504.
+- Running `analyze holding` by hand brought the 8 s back to 0.08 s. It didn't happen when the remixes were spread over 5 or 20 songs, or each had its own picture.
+
+### For the owner to decide
+- **Replacing a moderator's token doesn't end their lockout of the others.** The review below found that stalled uploads lock the queue. Eight removals that each sent one byte every 30 s kept the admin's `GET /queue` at 503 for all of the 210 s that I tried, though their token had been replaced. So someone with a stolen token can keep it up after they're found out.
+- **Eight of the largest cuts lock the queue too,** even on eight different clips. They took 59 s and were all saved, and meanwhile the admin's `GET /queue` got 503.
+- **A replaced token still works for a few seconds,** on a write that had begun, as README.md says. A withdrawal, which is final, was saved 1.5 s after. From 3.5 s to seven minutes after, nothing was saved, though a withdrawal then gets 503 where a clip or a removal gets 401.
+- **A withdrawal can wait 13 s behind its creator's own clips,** where README.md says "a few seconds". That was the worst with 1,000 of the largest on their way, all over the allowance. With 100 on their way it was 7 s. Most took under 3 s, and none failed.
+
+### What else was tried
+- README.md's example and moderator's round, as they're written.
+- Upgrading from the first build (11ed0cd) and from the last one with no queue (d446ce1), while the old copy published thousands of remixes, and then going back. No publish failed, and each remix was in the queue once its source was withdrawn. A retry of a withdrawal that the first build had saved gets 409 `already_done`, and not its receipt. The other retries got their first reply.
+- `pg_dump` and `pg_restore`. The queue had as many clips, and the database still refused `update`, `delete` and `truncate`.
+- 2,914 rounds of a remix racing a withdrawal, and then a cut, through two copies, while their database connections were cut at random, ended by Postgres or refused. Callers retried with keys, 88 times after being told that it may have been done. Nothing was lost or saved twice, and the queue was exact.
+- The times of the largest publishes, withdrawals, public reads and lists, on databases that held 200 ordinary clips, 20,000 of them, or mostly loops. None took over 1.2 s. A page of the queue with 200 of the largest clips took 4.4 s, which README.md allows.
+- Up to 40 of the largest receipts, or of the largest clip's lists, at once.
+
 ## 2027-01-07, of 35910f7
 No wrong answer, lost data or panic was found. Both bugs are removals that take far longer than README.md says, on a database that has been in use. The times are from four cores and Postgres 15, with its default autovacuum.
 
