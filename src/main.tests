@@ -1398,6 +1398,40 @@ test "a withdrawal doesn't wait for a clip's last removal, and keeps the clip in
   })
 }
 
+// ## A busy moderator
+
+fn expect_prompt(status: Int, send: fn() -> Reply) {
+  start = Clock.now()
+  expect send().status() == status
+  expect Clock.now() - start < 1s
+}
+
+fn stalling(client: TestClient) -> TestClient { client.with_slow_body(3m).with_timeout(5m) }
+
+test "a moderator's stalled uploads hold up no other, even once their token is replaced" {
+  set_time_limit(2m)
+  (count, is_replaced) = (each(8, 100), each(false, true))
+  with_server(() => {
+    (max, mo) = (add_account("max", :moderator), add_account("mo", :moderator))
+    song = publish(admin(), [original(1000)])
+    _ = withdraw(admin(), song, :sound, 0, 500)
+    _ = tasks.all(
+      () => tasks.map_index(count, i => remove(stalling(max), song, [sound_at(400 + i, 401 + i)])),
+      () => {
+        wait(5s)
+        if is_replaced { expect admin().post("/accounts/2/token", "").status() == 201 }
+
+        for start_ms in [0, 100] {
+          expect_prompt(200, () => mo.get("/queue"))
+          expect_prompt(200, () => mo.get("/clips/{song}/outstanding"))
+          expect_prompt(201, () => remove(mo, song, [sound_at(start_ms, start_ms + 100)]))
+          wait(1m)
+        }
+      },
+    )
+  })
+}
+
 // ## Cuts with slack
 
 fn cut(moderator: TestClient, clip_id: Int, spans: [TrackSpan], slack_ms: Int) -> Reply {
