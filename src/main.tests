@@ -665,14 +665,16 @@ const pausable_commits: Sql = """
     for each row execute function pause()
   """
 
-fn pause_commits(time: Duration) {
+fn hold_lock(taking: sql.Statement, time: Duration) {
   with db.Pool = db.new_pool(), Db = test_db.of_scene() {
     db.transaction_no_retry(tx => {
-      _ = tx.one<Text>("select pg_advisory_xact_lock(99)::text")
+      tx.execute(taking)
       wait(time)
     })
   }
 }
+
+fn pause_commits(time: Duration) { hold_lock("select pg_advisory_xact_lock(99)", time) }
 
 test "a withdrawal waits for a clip that has been cleared, but is slow to commit" {
   test_db.run(main, database.Migrations.steps, inserts: [pausable_commits], () => {
@@ -1427,6 +1429,88 @@ test "a moderator's stalled uploads hold up no other, even once their token is r
           expect_prompt(201, () => remove(mo, song, [sound_at(start_ms, start_ms + 100)]))
           wait(1m)
         }
+      },
+    )
+  })
+}
+
+// With this, the commit of a removal by account 2 waits while the test holds lock 99.
+const pausable_first_moderator: Sql = """
+  create function pause() returns trigger language plpgsql as
+    'begin perform pg_advisory_xact_lock(99); return null; end';
+  create constraint trigger pause after insert on removal deferrable initially deferred
+    for each row when (new.moderator_id = 2) execute function pause()
+  """
+
+// What a request that's on its way may be like.
+type Load = stalled_removal | stalled_read | slow_removal | plain_read
+
+// A removal that's slow to commit is from one of the first eight clips, and any other the ninth.
+fn send_load(moderator: TestClient, load: Load, index: Int) -> Reply {
+  path = ["/queue", "/clips/9/outstanding", "/clips/9/removals"][index % 3]
+  match load {
+    :stalled_removal => remove(stalling(moderator), 9, [sound_at(index, index + 1)])
+    :stalled_read => stalling(moderator).call("GET", path, `{"padding":"padding"}`)
+    :slow_removal => remove(moderator, 1 + index % 8, [sound_at(index, index + 1)])
+    :plain_read => moderator.get(path)
+  }
+}
+
+// Ny's removals wait for a clip that Max may be slow with, as they have to. That's all that does.
+test "whatever one moderator has on its way, the others are answered" (seed: FewSeeds) {
+  set_time_limit(5m)
+  test_db.run(main, database.Migrations.steps, inserts: [pausable_first_moderator], () => {
+    (max, mo) = (add_account("max", :moderator), add_account("mo", :moderator))
+    ny = add_account("ny", :moderator)
+    for _ in 0..9 {
+      _ = withdraw(admin(), publish(admin(), [original(1000)]), :sound, 0, 1000)
+    }
+
+    // Each seed has its own mix of them.
+    var rng = random.new(seed)
+    kinds = Load.all.filter(load => (1 + seed % 15) & (1 << Int(load)) != 0)
+    loads = List.filled_by(8 + rng.below(100), _ => kinds[rng.below(kinds.size)])
+    _ = tasks.all(
+      () => pause_commits(2500ms),
+      () => {
+        wait(100ms)
+        tasks.map_index(loads.size, index => send_load(max, loads[index], index))
+      },
+      () => {
+        wait(500ms)
+        tasks.each_index(8, at => {
+          expect remove(ny, 1, [sound_at(900 + at, 901 + at)]).status() == 201
+        })
+      },
+      () => {
+        wait(1s)
+        for moderator in [mo, ny] {
+          for path in ["/queue", "/clips/1/outstanding", "/clips/1/removals", "/withdrawals/1"] {
+            expect_prompt(200, () => moderator.get(path))
+          }
+        }
+
+        expect_prompt(201, () => remove(mo, 9, [sound_at(900, 1000)]))
+        expect_prompt(201, () => withdraw(admin(), 1, :picture, 0, 1))
+      },
+    )
+  })
+}
+
+test "one moderator's slow reads keep no other from the queue" {
+  with_server(() => {
+    (max, mo) = (add_account("max", :moderator), add_account("mo", :moderator))
+    remix = add_affected_clip()
+    _ = tasks.all(
+      () => hold_lock("lock table removal", 2500ms),
+      () => {
+        wait(100ms)
+        tasks.each_index(20, _ => { expect max.get("/clips/{remix}/removals").status() == 200 })
+      },
+      () => {
+        wait(1s)
+        expect_prompt(200, () => mo.get("/queue"))
+        expect_prompt(200, () => mo.get("/clips/{remix}/outstanding"))
       },
     )
   })
