@@ -102,7 +102,9 @@ Times are whole milliseconds, and a span includes its start but not its end. A `
 - A page of a withdrawal's spans takes longer the more its source has been reused.
 - A removal has up to 1,000 spans. A clip's removals take turns, and on the largest clip each takes about half a second, or more once it has very many removed spans.
 - With slack, a span can have up to 101 parts, if its edges hold many withdrawn slivers. A removal of 1,000 such spans takes about 12 s, or 35 s once the clip has nearly two million removed spans. A removal is given up after two minutes.
-- Each copy of the server works on eight requests for the queue, outstanding spans or removals at once, which leaves half of its 16 connections for others. The rest wait, and get 503 after 30 s.
+- Each copy of the server works on five removals at once, and on three reads of the queue, of outstanding spans or of a clip's removals. That leaves half of its 16 connections for others. One moderator gets at most two of the five, and two of the three. The rest wait, and get 503 after 30 s.
+  - So a moderator's removal waits if two of their own are under way, which includes one whose body is still arriving, or that's waiting for its clip. Their read waits if two of their own reads are, and never for a removal. Replacing their token doesn't end a stalled upload, though restarting the copy does.
+  - It takes three moderators to hold up everyone's removals, and two to hold up everyone's reads.
 - A page of the queue takes longer with each clip that plays any of a withdrawn-from track, once for each such track, even after it's dealt with. For 20,000 remixes of a song it takes about 0.2 s, and up to 0.9 s if each has 200 rows or the song has 200 withdrawals. It can pass a second if each of them mixes many withdrawn originals, or if the page has many large clips, or clips with hundreds of thousands of removed spans.
 - A withdrawal's progress takes longer the more its source has been reused: under 0.1 s for 20,000 remixes of three excerpts, and 0.7 s if each plays the track in 99 runs, so with nearly 200 it can pass a second.
 
@@ -140,6 +142,7 @@ The numbers are those of the rules in NOTES.md. Only part of each rule is proved
 - When moderators work on one clip through two copies of the server, while more is withdrawn, each withdrawn millisecond ends up outstanding or in one removal, and the queue agrees (10, 11). Each cut with slack that's accepted has all of its middle to itself, and removes nothing outside its span (12).
 - Withdrawals from before there were removals are in the queue.
 - A withdrawal is prompt behind 100 removals, or one that's slow to commit (8).
+- Other moderators are answered at once, whatever mix of stalled uploads, slow removals and reads one has on its way (14).
 - With 20,000 ordinary clips waiting or dealt with, a page of the queue and a withdrawal's progress take under a second. slow/backlog.py tries four kinds of backlog, and the gate doesn't run it.
 - A clip that races a withdrawal is either refused or on the moderators' first list, even across two copies of the server.
 - Each route turns away the wrong callers.
