@@ -9,18 +9,12 @@ import pathlib
 import random
 import sys
 import time
-from concurrent.futures import ThreadPoolExecutor
 
 sys.path.append(str(pathlib.Path(__file__).parent.parent / "test"))
-from service import excerpt, original, running
+from service import excerpt, for_each, original, running
 
 CLIPS = 20_000
 SONG_MS = 200_000
-
-
-def for_each(action, items):
-    with ThreadPoolExecutor(6) as pool:
-        return list(pool.map(action, items))
 
 
 def expect_prompt(name, action):

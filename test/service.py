@@ -5,8 +5,15 @@ import json
 import os
 import subprocess
 import time
+from concurrent.futures import ThreadPoolExecutor
 
 ADMIN_TOKEN = "the-admin-token-for-scripts"
+TRACKS = ("sound", "picture")
+
+
+def for_each(action, items):
+    with ThreadPoolExecutor(6) as pool:
+        return list(pool.map(action, items))
 
 
 def original(duration_ms):
@@ -59,9 +66,12 @@ class Server:
             items += page["items"]
         return items
 
-    def add_creator(self, name):
-        account = self.post("/accounts", {"name": name, "role": "creator"}, ADMIN_TOKEN)
+    def add_account(self, name, role):
+        account = self.post("/accounts", {"name": name, "role": role}, ADMIN_TOKEN)
         return self.post(f"/accounts/{account['id']}/token", None, ADMIN_TOKEN)["token"]
+
+    def add_creator(self, name):
+        return self.add_account(name, "creator")
 
     def try_publishing(self, token, both):
         return self.call("POST", "/clips", {"title": "t", "sound": both, "picture": both}, token)

@@ -1,0 +1,136 @@
+#!/usr/bin/env python3
+"""The queue and removals keep their speed on a database that has been in use.
+
+Each case takes minutes, and needs an empty database:
+
+    DATA=$(mktemp -d) PROGRAM=$PWD/tmp/main PORT=8080 kit/bin/with-database slow/in_use.py CASE
+
+The waits give Postgres time to gather its statistics, which what follows then makes wrong.
+"""
+import pathlib
+import random
+import sys
+import time
+from concurrent.futures import ThreadPoolExecutor
+
+sys.path.append(str(pathlib.Path(__file__).parent.parent / "test"))
+from histories import EVEN_MILLISECONDS, LARGEST_CUT, add_clips, add_loops, add_ordinary_pairs
+from service import TRACKS, excerpt, for_each, original, running, span
+
+
+def expect_within(limit, name, action):
+    start = time.monotonic()
+    result = action()
+    seconds = time.monotonic() - start
+    print(f"{seconds:6.2f} s  {name}", flush=True)
+    if seconds >= limit:
+        too_slow.append(name)
+    return result
+
+
+def outstanding(server, clip_id):
+    return server.get(f"/clips/{clip_id}/outstanding")["items"]
+
+
+def send_back_pages(server, clip_id, count):
+    for page in range(count):
+        spans = outstanding(server, clip_id)
+        assert len(spans) == 1000
+        expect_within(2, f"clip {clip_id}: page {page + 1}", lambda: server.remove(clip_id, spans))
+
+
+def unrelated():
+    with running() as server:
+        ann, bo = server.add_creator("ann"), server.add_creator("bo")
+        song = server.publish(ann, [original(200_000)])
+        starts = range(195_000)
+        add_clips(
+            server, 20_000, lambda: [excerpt(song, at, at + 5000) for at in random.sample(starts, 3)]
+        )
+        server.withdraw(ann, song, "sound", 0, 100_000)
+        time.sleep(70)
+
+        def check(stage):
+            page = expect_within(1, f"the first page, {stage}", lambda: server.get("/queue"))
+            assert page["items"][0]["clip_id"] == song
+
+        originals = []
+        while len(originals) < 1000:
+            originals.append(server.publish(bo, [original(1000)]))
+            for track in TRACKS:
+                server.withdraw(bo, originals[-1], track, 0, 1000)
+            if len(originals) % 250 == 0:
+                check(f"after {len(originals)} originals")
+        time.sleep(120)
+        check("two minutes later")
+        assert [item["clip_id"] for item in server.items("/queue?limit=1000")[-1000:]] == originals
+
+
+def eight_cuts():
+    with running() as server, ThreadPoolExecutor(8) as pool:
+        loops = add_loops(server, EVEN_MILLISECONDS, count=8)
+        max_token = server.add_account("max", "moderator")
+        cut = {"spans": LARGEST_CUT, "slack_ms": 100}
+        cutting = [
+            pool.submit(server.call, "POST", f"/clips/{loop}/removals", cut, max_token)
+            for loop in loops
+        ]
+        time.sleep(3)
+        expect_within(5, "the queue", lambda: server.get("/queue?limit=1"))
+        expect_within(5, "outstanding spans", lambda: outstanding(server, loops[0]))
+
+        statuses = [reply.result()[0] for reply in cutting]
+        print(statuses)
+        left = {item["clip_id"]: item["sound_ms"] for item in server.get("/queue")["items"]}
+        for loop, status in zip(loops, statuses):
+            saved = len(server.items(f"/clips/{loop}/removals?limit=1000"))
+            assert (status, saved, left[loop]) in [(201, 101_000, 1_749_500), (503, 0, 1_800_000)]
+
+
+def many_origins():
+    with running() as server:
+        songs = add_ordinary_pairs(server, 10_000)
+        time.sleep(65)
+        [loop] = add_loops(server, [(100, 200)])
+        send_back_pages(server, loop, 20)
+        time.sleep(70)
+
+        bo = server.add_creator("bo")
+        bars = [
+            server.publish(bo, [excerpt(song, 500, 600) for _, song in songs[at : at + 1000]])
+            for at in range(0, 10_000, 1000)
+        ]
+        mix = server.publish(bo, [excerpt(bar, 0, 100_000) for bar in bars])
+        for_each(lambda song: server.withdraw(*song, "sound", 520, 560), songs)
+        send_back_pages(server, mix, 9)
+        first = outstanding(server, mix)[0]
+        assert first == span("sound", 900_020, 900_060)
+        expect_within(2, "one span", lambda: server.remove(mix, [first]))
+
+
+def pages():
+    with running() as server:
+        add_ordinary_pairs(server, 100)
+        time.sleep(70)
+        [loop] = add_loops(server, [(100, 200)])
+        send_back_pages(server, loop, 20)
+        assert outstanding(server, loop) == []
+
+
+def largest_cut():
+    with running() as server:
+        add_ordinary_pairs(server, 100)
+        time.sleep(70)
+        [loop] = add_loops(server, EVEN_MILLISECONDS)
+        status, reply = expect_within(
+            20, "the largest cut", lambda: server.try_removing(loop, LARGEST_CUT, slack_ms=100)
+        )
+        assert status == 201, (status, reply)
+        assert outstanding(server, loop)[0] == span("sound", 101_000, 101_001)
+
+
+CASES = [unrelated, eight_cuts, many_origins, pages, largest_cut]
+
+too_slow = []
+{case.__name__: case for case in CASES}[sys.argv[1]]()
+assert not too_slow, too_slow
