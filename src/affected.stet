@@ -12,6 +12,7 @@ import server/owned
 import server/verbs { Verbs }
 import ./access { WithdrawalReader }
 import ./clips
+import ./database
 import ./lineage { Run }
 import ./spans { Ms, Slack, Span, Track, TrackSpan }
 import ./withdrawals { Withdrawal }
@@ -76,7 +77,8 @@ fn first_overlaps(clip_id: Int, start_ms: Int, run_count: Int) -> sql.Rows<Overl
       where withdrawn.passages
         && int8range(piece.origin_start_ms, piece.origin_start_ms + (piece.end_ms - piece.start_ms))
       order by piece.start_ms fetch first ({run_count}) rows with ties) run
-    join {access.withdrawals()} on {withdrawal_reaches_run}
+    cross join lateral (
+      select * from {access.withdrawals()} where {withdrawal_reaches_run} offset 0) withdrawal
     """
 }
 
@@ -155,6 +157,7 @@ fn start_of_page(wanted: db.PageRequest) -> Cursor {
 
 // This is public, so that a remixer can see what to cut around.
 fn list_for_clip(_: Anyone, edit tx: Tx, id: Int, paging: Paging) -> Page<Affected> {
+  database.use_indexes(edit tx)
   clip = clips.get(edit tx, id)
   wanted = paging.page()
   after = start_of_page(wanted)
@@ -212,9 +215,10 @@ fn pieces(clip_id: Int, spans: sql.Rows<Numbered>) -> sql.Rows<Piece> {
         select run.*, run.start_ms - run.origin_start_ms as shift from {access.runs()}
         where run.clip_id = {clip_id} and run.track = span.track and run.start_ms < span.end_ms
           and run.start_ms >= (
-            select max(run.start_ms) from {access.runs()}
+            select run.start_ms from {access.runs()}
             where run.clip_id = {clip_id} and run.track = span.track
-              and run.start_ms <= span.start_ms)
+              and run.start_ms <= span.start_ms
+            order by run.start_ms desc limit 1)
         order by run.start_ms) run
       group by span.track, run.origin_clip_id) origin
     cross join lateral (

@@ -21,13 +21,16 @@ pub data Clip is Row {
   published_at: Moment,
 }
 
-// Fails with 404 if there's no such clip.
-pub fn get(edit tx: Tx, id: Int) -> Clip {
-  error.found(tx.one<Clip>("""
+pub fn all() -> sql.Rows<Clip> {
+  """
     select clip.*, creator.name as creator_name
     from {access.clips()} join {access.creators()} creator on creator.id = clip.creator_id
-    where clip.id = {id}
-    """))
+    """
+}
+
+// Fails with 404 if there's no such clip.
+pub fn get(edit tx: Tx, id: Int) -> Clip {
+  error.found(tx.one<Clip>("select * from {all()} clip where clip.id = {id}"))
 }
 
 // Clips are public, so someone else's gets 403 and not 404.

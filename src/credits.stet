@@ -6,6 +6,7 @@ import server/http { Anyone }
 import server/verbs { Verbs }
 import ./access
 import ./clips
+import ./database
 import ./spans { Length, Ms }
 
 pub fn add_routes(edit router: http.Router<Text>) {
@@ -20,19 +21,19 @@ data Credits is Json { duration_ms: Length, credits: List<Credit> }
     credits.sum(credit => Int(credit.sound_ms)) == duration_ms
 
 fn show_credits(_: Anyone, edit tx: Tx, id: Int) -> Credits {
+  database.use_indexes(edit tx)
   duration_ms = clips.get(edit tx, id).duration_ms
   credits = tx.all<Credit>("""
-    select creator.id as creator_id, creator.name as creator_name,
-      coalesce(sum(run.end_ms - run.start_ms) filter (where run.track = 'picture'), 0)::bigint
-        as picture_ms,
-      coalesce(sum(run.end_ms - run.start_ms) filter (where run.track = 'sound'), 0)::bigint
-        as sound_ms
-    from {access.runs()}
-    join {access.clips()} on clip.id = run.origin_clip_id
-    join {access.creators()} creator on creator.id = clip.creator_id
-    where run.clip_id = {id}
-    group by creator.id, creator.name
-    order by picture_ms desc, sound_ms desc, creator.id
+    select clip.creator_id, clip.creator_name,
+      coalesce(sum(origin.ms) filter (where origin.track = 'picture'), 0)::bigint as picture_ms,
+      coalesce(sum(origin.ms) filter (where origin.track = 'sound'), 0)::bigint as sound_ms
+    from (
+      select origin_clip_id, track, sum(end_ms - start_ms) as ms from {access.runs()}
+      where clip_id = {id} group by origin_clip_id, track) origin
+    cross join lateral (
+      select * from {clips.all()} clip where clip.id = origin.origin_clip_id offset 0) clip
+    group by clip.creator_id, clip.creator_name
+    order by picture_ms desc, sound_ms desc, clip.creator_id
     """)
   Credits { duration_ms, credits }
 }

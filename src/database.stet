@@ -1,4 +1,5 @@
 // The tables, and the rules that the database checks before each commit.
+import sql
 import server/db { Tx }
 import server/db_rules
 import server/idempotency_sql
@@ -212,6 +213,22 @@ pub Migrations is db.Schema {
   ]
 }
 
-// Postgres compiles a statement that it expects to be costly, which can take most of a second. It
-// expects that of any with several lateral joins, however little there is to read.
-pub fn skip_compiling(edit tx: Tx) { _ = tx.one<Text>("select set_config('jit', 'off', true)") }
+// Postgres plans by statistics, which are always of the past, and one request can make them wrong
+// by thousands of times. It may then scan a whole table for each of a clip's runs. So a statement
+// that looks up many rows does each in a subquery of its own, which every index that Postgres might
+// choose has to suit, and this leaves it only those indexes for the rest of the transaction.
+//
+// It also stops Postgres compiling a statement that it expects to be costly, which can take most of
+// a second. It expects that of any with several lateral joins, however little there is to read.
+pub fn use_indexes(edit tx: Tx) {
+  _ = tx.one<Text>("""
+    select set_config('enable_seqscan', 'off', true) || set_config('enable_bitmapscan', 'off', true)
+      || set_config('jit', 'off', true)
+    """)
+}
+
+// A removed span is on the track of the statement's row `sought`. Two indexes find a clip's removed
+// spans, and each spells the track its own way, so this says it both ways.
+pub const on_sought_track: Sql = """
+  removed_span.track = sought.track and (removed_span.track = 'picture') = (sought.track = 'picture')
+  """

@@ -138,9 +138,10 @@ fn load_sources(edit tx: Tx, track: Track, timeline: Timeline) -> List<List<Run>
         where run.clip_id = excerpt.clip_id and run.track = {track}
           and run.start_ms < excerpt.end_ms
           and run.start_ms >= (
-            select max(run.start_ms) from {access.runs()}
+            select run.start_ms from {access.runs()}
             where run.clip_id = excerpt.clip_id and run.track = {track}
-              and run.start_ms <= excerpt.start_ms)
+              and run.start_ms <= excerpt.start_ms
+            order by run.start_ms desc limit 1)
         order by run.start_ms) overlapping
       limit {max_borrowed_runs + 1}) borrowed
     order by index, start_ms

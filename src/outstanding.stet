@@ -36,7 +36,7 @@ fn list_outstanding(
   id: Int,
   paging: owned.Wanted<1000>,
 ) -> Page<TrackSpan> {
-  database.skip_compiling(edit tx)
+  database.use_indexes(edit tx)
   clip = clips.get(edit tx, id)
   wanted = paging.page()
   after = start_of_page(wanted)
@@ -106,21 +106,22 @@ fn within(edit tx: Tx, clip_id: Int, window: TrackSpan) -> List<TrackSpan> {
 // in order, and are never joined to another span's.
 pub fn parts_of(edit tx: Tx, clip_id: Int, spans: [TrackSpan]) -> List<Numbered> {
   tx.all<Numbered>("""
-    select span_index, withdrawn.track, lower(stretch) as start_ms, upper(stretch) as end_ms
+    select span_index, sought.track, lower(stretch) as start_ms, upper(stretch) as end_ms
     from (
-      select span_index, track, range_agg(int8range(start_ms, end_ms)) as spans
-      from {affected.withdrawn_parts(clip_id, spans)} part group by span_index, track) withdrawn
+      select span_index, track, range_agg(int8range(start_ms, end_ms)) as withdrawn
+      from {affected.withdrawn_parts(clip_id, spans)} part group by span_index, track) sought
     cross join lateral (
       select coalesce(range_agg(int8range(removed_span.start_ms, removed_span.end_ms)), int8multirange())
         as spans
       from {access.removed_spans()}
-      where removed_span.clip_id = {clip_id} and removed_span.track = withdrawn.track
-        and removed_span.start_ms < upper(withdrawn.spans)
-        and removed_span.start_ms >= (
-          select coalesce(max(removed_span.start_ms), 0) from {access.removed_spans()}
-          where removed_span.clip_id = {clip_id} and removed_span.track = withdrawn.track
-            and removed_span.start_ms <= lower(withdrawn.spans))) removed
-    cross join lateral unnest(withdrawn.spans - removed.spans) stretch
+      where removed_span.clip_id = {clip_id} and {database.on_sought_track}
+        and removed_span.start_ms < upper(sought.withdrawn)
+        and removed_span.start_ms >= coalesce((
+          select removed_span.start_ms from {access.removed_spans()}
+          where removed_span.clip_id = {clip_id} and {database.on_sought_track}
+            and removed_span.start_ms <= lower(sought.withdrawn)
+          order by removed_span.start_ms desc limit 1), 0)) removed
+    cross join lateral unnest(sought.withdrawn - removed.spans) stretch
     order by span_index, start_ms
     """)
 }

@@ -24,7 +24,7 @@ data Totals is Json, Row {
 data Progress is Json { withdrawal: format.Flat<Withdrawal>, totals: format.Flat<Totals> }
 
 fn show_progress(reader: WithdrawalReader, edit tx: Tx) -> Progress {
-  database.skip_compiling(edit tx)
+  database.use_indexes(edit tx)
   withdrawal = withdrawals.get(edit tx, reader)
   Withdrawal { clip_id, track, start_ms, end_ms, .. } = withdrawal
 

@@ -10,6 +10,7 @@ import ./access { Publisher }
 import ./affected
 import ./allowance
 import ./clips
+import ./database
 import ./origins
 import ./spans { Length, Track, max_clip_ms }
 import ./timelines { Timeline }
@@ -45,6 +46,7 @@ fn publish(creator: Publisher, edit tx: Tx, new: NewClip) -> Created<Published> 
   }
 
   duration_ms = duration_of(new)
+  database.use_indexes(edit tx)
 
   // This comes before the clip has a row, so that it can't excerpt itself by guessing its id.
   for track in Track.all { check_sources(edit tx, track, new.timeline(track)) }

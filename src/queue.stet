@@ -29,7 +29,7 @@ data Summary is Json, Row {
 data Waiting is Json { clip: format.Flat<Summary>, withdrawal_id: Int }
 
 fn list_queue(_: Moderator, edit tx: Tx, paging: owned.Wanted<1000>) -> Page<Waiting> {
-  database.skip_compiling(edit tx)
+  database.use_indexes(edit tx)
   page = tx.page<Place>(places(), "withdrawal_id, clip_id", paging.page())
   summaries = summarize(edit tx, page.items.map(place => place.clip_id))
   items = page.items.map(place => Waiting {
@@ -108,7 +108,7 @@ fn summarize(edit tx: Tx, clip_ids: [Int]) -> Map<Int, Summary> {
       select clip_id, coalesce(sum(ms) filter (where track = 'sound'), 0)::bigint as sound_ms,
         coalesce(sum(ms) filter (where track = 'picture'), 0)::bigint as picture_ms
       from {outstanding_times(clip_ids)} times group by clip_id) by_clip
-    join {access.clips()} on clip.id = by_clip.clip_id
+    cross join lateral (select * from {access.clips()} where clip.id = by_clip.clip_id offset 0) clip
     """)
   Map.of(summaries, summary => (summary.clip_id, summary))
 }

@@ -76,7 +76,7 @@ fn remove(moderator: Moderator, edit tx: Tx, id: Int, new: NewRemoval) -> Create
     }
   }
 
-  database.skip_compiling(edit tx)
+  database.use_indexes(edit tx)
   check_within(clips.get(edit tx, id), new.spans)
   check_withdrawn(edit tx, id, new.spans, new.slack_ms)
   hold_off_removals(edit tx, id)
@@ -135,11 +135,11 @@ fn already_removed(index: Int) -> error.Error {
 // overlap, so of those that start before a middle's end, the last ends latest.
 fn first_removed(edit tx: Tx, clip_id: Int, spans: Spans, slack: Slack) -> Int? {
   tx.one<Int>("""
-    select span_index from {affected.middles(spans, slack)} span
-    where span.start_ms < (
+    select span_index from {affected.middles(spans, slack)} sought
+    where sought.start_ms < (
       select removed_span.end_ms from {access.removed_spans()}
-      where removed_span.clip_id = {clip_id} and removed_span.track = span.track
-        and removed_span.start_ms < span.end_ms
+      where removed_span.clip_id = {clip_id} and {database.on_sought_track}
+        and removed_span.start_ms < sought.end_ms
       order by removed_span.start_ms desc limit 1)
     order by span_index limit 1
     """)
@@ -189,10 +189,13 @@ data Removed is Row {
 Removed is Json { skip is_picture }
 
 fn list_removed(_: Moderator, edit tx: Tx, id: Int, paging: owned.Wanted<1000>) -> Page<Removed> {
+  database.use_indexes(edit tx)
   clip = clips.get(edit tx, id)
   rows: sql.Rows<Removed> = """
     select removed_span.*, moderator_id, removed_at, track = 'picture' as is_picture
-    from {access.removed_spans()} join {access.removals()} on removal.id = removed_span.removal_id
+    from {access.removed_spans()}
+    cross join lateral (
+      select * from {access.removals()} where removal.id = removed_span.removal_id offset 0) removal
     where removed_span.clip_id = {clip.id}
     """
   tx.page<Removed>(rows, "is_picture, start_ms", paging.page())
