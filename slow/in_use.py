@@ -7,6 +7,7 @@ Each case takes minutes, and needs an empty database:
 
 The waits give Postgres time to gather its statistics, which what follows then makes wrong.
 """
+import os
 import pathlib
 import random
 import sys
@@ -37,6 +38,27 @@ def send_back_pages(server, clip_id, count):
         spans = outstanding(server, clip_id)
         assert len(spans) == 1000
         expect_within(2, f"clip {clip_id}: page {page + 1}", lambda: server.remove(clip_id, spans))
+
+
+def medley():
+    """To try an upgrade, name an earlier build in OLD_PROGRAM, which then makes the database."""
+    with running(program=os.environ.get("OLD_PROGRAM")) as server:
+        ann = server.add_creator("ann")
+        songs = [server.publish(ann, [original(1000)]) for _ in range(99)]
+        mix = server.publish(ann, [excerpt(song, 0, 100) for song in songs])
+        for song in songs:
+            for track in TRACKS:
+                server.withdraw(ann, song, track, 900, 1000)
+            server.remove(song, [span(track, 900, 1000) for track in TRACKS])
+        reposts = sorted(id for _, id in add_clips(server, 40_000, lambda: [excerpt(mix, 0, 9900)]))
+
+    with running() as server:
+        assert expect_within(1, "the empty queue", lambda: server.get("/queue")) == {"items": []}
+        expect_within(1, "withdraw", lambda: server.withdraw(ann, songs[0], "sound", 0, 10))
+        expect_within(1, "the first page", lambda: server.get("/queue"))
+        queue = server.items("/queue?limit=1000")
+        assert [item["clip_id"] for item in queue] == [songs[0], mix, *reposts]
+        assert {(item["sound_ms"], item["picture_ms"]) for item in queue} == {(10, 0)}
 
 
 def unrelated():
@@ -129,7 +151,7 @@ def largest_cut():
         assert outstanding(server, loop)[0] == span("sound", 101_000, 101_001)
 
 
-CASES = [unrelated, eight_cuts, many_origins, pages, largest_cut]
+CASES = [medley, unrelated, eight_cuts, many_origins, pages, largest_cut]
 
 too_slow = []
 {case.__name__: case for case in CASES}[sys.argv[1]]()

@@ -96,14 +96,15 @@ class Server:
 
 
 @contextlib.contextmanager
-def running(copy=0):
+def running(copy=0, program=None):
     port = int(os.environ["PORT"]) + copy
     settings = {**os.environ, "PORT": str(port), "ADMIN_TOKEN": ADMIN_TOKEN}
     with open(f"server-{copy}.log", "w") as log:
-        process = subprocess.Popen([os.environ["PROGRAM"]], env=settings, stdout=log, stderr=log)
+        command = [program or os.environ["PROGRAM"]]
+        process = subprocess.Popen(command, env=settings, stdout=log, stderr=log)
     try:
         server = Server(port)
-        for _ in range(600):
+        while process.poll() is None:  # It may have a large database to migrate first.
             with contextlib.suppress(ConnectionError):
                 server.get("/withdrawals")
                 break
