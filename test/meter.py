@@ -9,7 +9,7 @@ ADDRESS = os.environ["DATABASE_URL"]
 
 
 def sql(statement):
-    command = ["psql", "-XAtq", "-c", f"set client_min_messages = error; {statement}", ADDRESS]
+    command = ["psql", "-XAtq", "-c", "set client_min_messages = error", "-c", statement, ADDRESS]
     return subprocess.run(command, check=True, stdout=subprocess.PIPE, text=True).stdout.strip()
 
 
