@@ -18,6 +18,7 @@
 12. A span is never accepted if part of its middle wasn't outstanding, even when moderators work at once.
 13. With no `slack_ms`, or with 0, a span is all middle: it's accepted only if all of it is outstanding, and is saved as it was sent.
 14. No one moderator can keep another from the queue. Whatever one has on its way, the others are answered, except that removals from one clip take turns.
+15. Clips that have nothing outstanding never slow the queue, whether they were never affected or have been dealt with.
 
 ## Other rules
 - An excerpt comes from the same track of its source, and plays forward at its own speed.

@@ -144,6 +144,7 @@ The numbers are those of the rules in NOTES.md. Only part of each rule is proved
 - A withdrawal is prompt behind 100 removals, or one that's slow to commit (8).
 - Other moderators are answered at once, whatever mix of stalled uploads, slow removals and reads one has on its way (14).
 - With 20,000 ordinary clips waiting or dealt with, a page of the queue and a withdrawal's progress take under a second. slow/backlog.py tries four kinds of backlog, and the gate doesn't run it.
+- Clips and withdrawals that have nothing outstanding add next to nothing to what the queue reads (15). An upgrade keeps the queue as it was, with whatever an earlier build saves meanwhile.
 - Publishing, removals, the queue and the other searches cost the database about the same, however out of date its statistics are. slow/in_use.py times the queue and removals at full size, and the gate doesn't run it.
 - A clip that races a withdrawal is either refused or on the moderators' first list, even across two copies of the server.
 - Each route turns away the wrong callers.

@@ -198,3 +198,17 @@ Holdings is tables.Shared { name = "holding" }
 pub fn holdings() -> sql.Rows<Holdings> { Holdings.rows().read_only() }
 
 pub fn holdings_to_refresh() -> sql.Writable<Holdings, sql.Everyone> { Holdings.rows() }
+
+pub type HeldPassages {}
+HeldPassages is tables.Shared { name = "held_passage" }
+
+pub fn held_passages() -> sql.Rows<HeldPassages> { HeldPassages.rows().read_only() }
+
+pub type OpenWithdrawals {}
+OpenWithdrawals is tables.Shared { name = "open_withdrawal" }
+
+pub fn open_withdrawals() -> sql.Rows<OpenWithdrawals> { OpenWithdrawals.rows().read_only() }
+
+pub fn open_withdrawals_to_close() -> sql.Writable<OpenWithdrawals, sql.Everyone> {
+  OpenWithdrawals.rows()
+}

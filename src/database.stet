@@ -210,6 +210,109 @@ pub Migrations is db.Schema {
         on conflict do nothing
         """,
     ).ignorable(),
+    // queue.stet says what these are. They're filled and indexed before any trigger uses them, so
+    // that the copies that are still serving don't wait for that. A track is under 2^22 ms long.
+    db.step(
+      "create_held_passage",
+      """
+        create function place_of(origin_clip_id bigint, track text, ms bigint) returns bigint
+          language sql immutable parallel safe as $$
+            select (2 * origin_clip_id + (track = 'picture')::int) * 4194304 + ms $$;
+        create function passages_of(origin_clip_id bigint, track text, held int8multirange)
+          returns table (gap_start bigint, start_at bigint, end_at bigint)
+          language sql immutable parallel safe as $$
+            select place_of(origin_clip_id, track, coalesce(lag(upper(passage)) over (order by rank), 0)),
+              place_of(origin_clip_id, track, lower(passage)),
+              place_of(origin_clip_id, track, upper(passage))
+            from unnest(held) with ordinality as listed (passage, rank) $$;
+        create table removal_before_fill as select id from removal;
+        create table held_passage as
+          select clip_id, passage.* from holding, passages_of(origin_clip_id, track, still_held) passage;
+        alter table held_passage add primary key (clip_id, start_at),
+          alter gap_start set not null, alter end_at set not null;
+        create index held_passage_by_place on held_passage
+          using gist (box(point(gap_start, start_at), point(end_at - 1, end_at)))
+        """,
+    ).ignorable(),
+    // This then catches up with what those copies have published or removed meanwhile.
+    db.step(
+      "keep_held_passage",
+      """
+        create function add_held_passages() returns trigger language plpgsql set jit = off as $$
+          begin
+            insert into held_passage
+            select clip_id, passage.* from new_holding, passages_of(origin_clip_id, track, still_held) passage;
+            return null;
+          end $$;
+        create trigger add_held_passages after insert on holding referencing new table as new_holding
+          for each statement execute function add_held_passages();
+        create function update_held_passages() returns trigger language plpgsql
+          set jit = off set enable_seqscan = off as $$
+          declare gone record;
+          begin
+            for gone in
+              select clip_id, array_agg(start_at) as starts from (
+                select clip_id, passage.* from old_holding, passages_of(origin_clip_id, track, still_held) passage
+                except
+                select clip_id, passage.* from new_holding, passages_of(origin_clip_id, track, still_held) passage
+                ) changed group by clip_id
+            loop
+              delete from held_passage where clip_id = gone.clip_id and start_at = any(gone.starts);
+            end loop;
+            insert into held_passage
+            select clip_id, passage.* from new_holding, passages_of(origin_clip_id, track, still_held) passage
+            except
+            select clip_id, passage.* from old_holding, passages_of(origin_clip_id, track, still_held) passage;
+            return null;
+          end $$;
+        create trigger update_held_passages after update on holding
+          referencing old table as old_holding new table as new_holding
+          for each statement execute function update_held_passages();
+        set local jit = off;
+        delete from held_passage where clip_id = any(array(
+          select clip_id from removal where id in (
+            select id from removal except select id from removal_before_fill)));
+        insert into held_passage
+        select clip_id, passage.* from holding, passages_of(origin_clip_id, track, still_held) passage
+        where clip_id = any(array(
+          select id from clip
+          where (select start_at from held_passage where clip_id = clip.id order by start_at limit 1) is null));
+        drop table removal_before_fill
+        """,
+    ).ignorable(),
+    db.step(
+      "create_open_withdrawal",
+      """
+        create table open_withdrawal (
+          id bigint primary key,
+          start_at bigint not null,
+          end_at bigint not null);
+        create function open_withdrawal() returns trigger language plpgsql as $$
+          begin
+            insert into open_withdrawal values (new.id,
+              place_of(new.clip_id, new.track, new.start_ms), place_of(new.clip_id, new.track, new.end_ms));
+            return null;
+          end $$;
+        create trigger open_withdrawal after insert on withdrawal
+          for each row execute function open_withdrawal()
+        """,
+    ).ignorable(),
+    db.step(
+      "fill_open_withdrawal",
+      """
+        set local jit = off;
+        set local enable_seqscan = off;
+        insert into open_withdrawal
+        select id, first, last
+        from withdrawal, place_of(clip_id, track, start_ms) first, place_of(clip_id, track, end_ms) last
+        where (
+          select clip_id from held_passage
+          where box(point(gap_start, start_at), point(end_at - 1, end_at))
+            && box(point(first, first), point(first, last - 1))
+          limit 1) is not null
+        on conflict do nothing
+        """,
+    ).ignorable(),
   ]
 }
 

@@ -1348,6 +1348,58 @@ test "moderators who remove different spans of a clip at once leave just the res
   })
 }
 
+fn open_withdrawals() -> Int { test_db.rows("select id from open_withdrawal").size }
+
+test "a withdrawal is closed once it's dealt with, even by removals that overlap, and no sooner" {
+  with_server(() => {
+    remix = add_affected_clip()
+    expect remove(admin(), 1, [picture_at(500, 530)]).status() == 201
+    expect remove(admin(), remix, [picture_at(20, 79)]).status() == 201
+
+    set_peer("sql", :slow(10ms))
+    last_two = [(1, sound_at(500, 530)), (remix, sound_at(20, 80))]
+    expect tasks.map(last_two, ((id, span)) => remove(admin(), id, [span]).status()) == [201, 201]
+    expect whole_queue() == [(remix, 2, 0, 1)]
+
+    wait(11s)
+    expect open_withdrawals() == 1 and whole_queue() == [(remix, 2, 0, 1)]
+  })
+}
+
+// After `saved_before_removals`, the song is dealt with, and so is its picture's withdrawal.
+const removed_by_earlier_build: Sql = """
+  insert into withdrawal (clip_id, track, start_ms, end_ms) values (1, 'picture', 0, 10);
+  insert into removal (clip_id, moderator_id, removed_at) values (1, 1, now());
+  insert into removed_span values (1, 1, 'sound', 4, 7), (1, 1, 'picture', 0, 10);
+  update holding set remaining = array[int8range(0, 4), int8range(7, 10)]
+    where clip_id = 1 and track = 'sound';
+  update holding set remaining = array[]::int8range[] where clip_id = 1 and track = 'picture'
+  """
+
+test "an upgrade keeps the queue as it was, and opens only the withdrawals that are in it" {
+  inserts = [saved_before_removals, removed_by_earlier_build]
+  test_db.run(main, database.Migrations.steps[..27], inserts: inserts, () => {
+    expect whole_queue() == [(2, 1, 4, 0)] and open_withdrawals() == 1
+
+    later = withdraw(admin(), 1, :sound, 3, 8).int_at("id")
+    expect remove(admin(), 2, [sound_at(0, 2), sound_at(5, 7)]).status() == 201
+    expect whole_queue() == [(1, later, 2, 0), (2, later, 2, 0)]
+  })
+}
+
+// The song was there in time for `held_passage` to be filled with it, and the loop wasn't.
+const filled_with_the_song: Sql = """
+  insert into held_passage select clip_id, passage.*
+  from holding, passages_of(origin_clip_id, track, still_held) passage where clip_id = 1
+  """
+
+test "an upgrade catches up with what an earlier build publishes and removes during it" {
+  inserts = [saved_before_removals, filled_with_the_song, removed_by_earlier_build]
+  test_db.run(main, database.Migrations.steps[..28], inserts: inserts, () => {
+    expect whole_queue() == [(2, 1, 4, 0)]
+  })
+}
+
 test "a withdrawal doesn't queue behind 100 removals, which use up none of the hourly counts" {
   set_time_limit(2m)
   with_server(() => {

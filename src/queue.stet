@@ -2,9 +2,15 @@
 //
 // A clip only ever moves back, so paging misses none. A removal can only take withdrawals away from
 // it, and since withdrawals take turns, a new one has a higher id than any that has been seen.
+//
+// It compares two tables, whose times are on one line that has every origin's tracks end to end.
+// Triggers add to both, so they're right as each write commits, even one by an earlier build.
+// - `held_passage` has each range of a holding's `still_held`, and where the gap before it starts.
+// - `open_withdrawal` has each withdrawal, until it's found to have nothing outstanding.
 import format
 import json { Json }
 import sql { Row }
+import tasks
 import server/db { Page, Tx }
 import server/http
 import server/owned
@@ -13,7 +19,10 @@ import ./access { Moderator }
 import ./database
 import ./spans { Ms, Track }
 
-pub fn add_routes(edit router: http.Router<Text>) { router.query("GET /queue", list_queue) }
+pub fn add_routes(edit router: http.Router<Text>) {
+  router.query("GET /queue", list_queue)
+  router.background(keep_closing_withdrawals)
+}
 
 data Place is Row { withdrawal_id: Int, clip_id: Int }
 
@@ -40,25 +49,25 @@ fn list_queue(_: Moderator, edit tx: Tx, paging: owned.Wanted<1000>) -> Page<Wai
   Page { items, next: page.next }
 }
 
-// A holding is compared with all of its origin's withdrawals at once, and only if any reaches it,
-// with each in turn. Adding nothing to it, behind `offset 0`, unpacks it once for all of those.
+// The passage is the first of its holding that the withdrawal reaches: the withdrawal starts in the
+// passage or the gap before it, and ends after the passage starts. The boxes say that in the words
+// of the index, which so passes over every clip that has nothing outstanding. They're of floats, so
+// the ranges have the last word.
+const reaches_passage: Sql = """
+  box(point(held_passage.gap_start, held_passage.start_at), point(held_passage.end_at - 1, held_passage.end_at))
+    && box(
+      point(open_withdrawal.start_at, open_withdrawal.start_at),
+      point(open_withdrawal.start_at, open_withdrawal.end_at - 1))
+  and int8range(held_passage.start_at, held_passage.end_at)
+    && int8range(open_withdrawal.start_at, open_withdrawal.end_at)
+  """
+
 fn places() -> sql.Rows<Place> {
   """
-    select held.clip_id, min(oldest.id) as withdrawal_id
-    from (
-      select clip_id, track, range_agg(int8range(start_ms, end_ms)) as withdrawn,
-        array_agg(id order by id) as ids,
-        array_agg(int8range(start_ms, end_ms) order by id) as passages
-      from {access.withdrawals()} group by clip_id, track) origin
+    select held.clip_id, min(open_withdrawal.id) as withdrawal_id
+    from {access.open_withdrawals()}
     cross join lateral (
-      select holding.clip_id, holding.still_held + int8multirange() as passages
-      from {access.holdings()}
-      where holding.origin_clip_id = origin.clip_id and holding.track = origin.track
-      offset 0) held
-    cross join lateral (
-      select id from (select unnest(origin.ids) as id, unnest(origin.passages) as passage) in_turn
-      where origin.withdrawn && held.passages and passage && held.passages
-      limit 1) oldest
+      select held_passage.clip_id from {access.held_passages()} where {reaches_passage} offset 0) held
     group by held.clip_id
     """
 }
@@ -101,14 +110,34 @@ fn outstanding_times(clip_ids: [Int]) -> sql.Rows<Time> {
     """
 }
 
+// Most of a medley's passages may have nothing outstanding, so those are dropped before the sort.
 fn summarize(edit tx: Tx, clip_ids: [Int]) -> Map<Int, Summary> {
   summaries = tx.all<Summary>("""
     select by_clip.*, clip.title, clip.creator_id
     from (
       select clip_id, coalesce(sum(ms) filter (where track = 'sound'), 0)::bigint as sound_ms,
         coalesce(sum(ms) filter (where track = 'picture'), 0)::bigint as picture_ms
-      from {outstanding_times(clip_ids)} times group by clip_id) by_clip
+      from (select * from {outstanding_times(clip_ids)} times offset 0) times
+      where ms > 0 group by clip_id) by_clip
     cross join lateral (select * from {access.clips()} where clip.id = by_clip.clip_id offset 0) clip
     """)
   Map.of(summaries, summary => (summary.clip_id, summary))
+}
+
+// ## Closing withdrawals
+// Once a withdrawal has nothing outstanding it never will again, since no new clip may hold it. So
+// closing it changes no answer, and only saves the queue a lookup. A removal can't tell that it was
+// the last, if another is under way.
+
+fn keep_closing_withdrawals() {
+  while tasks.sleep(10s) is :woke {
+    db.transaction(tx => {
+      database.use_indexes(edit tx)
+      tx.execute("""
+        delete from {access.open_withdrawals_to_close()} where (
+          select held_passage.clip_id from {access.held_passages()} where {reaches_passage} limit 1
+          ) is null
+        """)
+    })
+  }
 }

@@ -47,11 +47,11 @@ def queue_cost(passages, has_pairs=False):
         assert [item["clip_id"] for item in server.get("/queue")["items"]] == [id for _, id in songs]
 
         # The server may take this long to notice that a withdrawal has been dealt with.
-        time.sleep(12 if has_pairs else 0)
+        time.sleep(15 if has_pairs else 0)
 
     # Rows that were replaced cost something until autovacuum, which is off here, has cleared them.
     sql("vacuum")
-    return work_of(lambda server: server.get("/queue"))
+    return work_of(lambda server: server.get("/queue")) - work_of(lambda server: None)
 
 
 usual = queue_cost([])
