@@ -39,7 +39,7 @@ data Waiting is Json { clip: format.Flat<Summary>, withdrawal_id: Int }
 
 fn list_queue(_: Moderator, edit tx: Tx, paging: owned.Wanted<1000>) -> Page<Waiting> {
   database.use_indexes(edit tx)
-  page = tx.page<Place>(places(), "withdrawal_id, clip_id", paging.page())
+  page = find_page(edit tx, paging.page())
   summaries = summarize(edit tx, page.items.map(place => place.clip_id))
   items = page.items.map(place => Waiting {
     clip: format.Flat(summaries[place.clip_id]),
@@ -47,6 +47,17 @@ fn list_queue(_: Moderator, edit tx: Tx, paging: owned.Wanted<1000>) -> Page<Wai
   })
 
   Page { items, next: page.next }
+}
+
+// A page doesn't depend on any withdrawal that's newer than the next page's first. So the front of
+// the queue is tried first, and moderators can work on that however much is behind it.
+fn find_page(edit tx: Tx, wanted: db.PageRequest) -> Page<Place> {
+  for match_count in [5000, 500_000] {
+    page = tx.page<Place>(places(match_count), "withdrawal_id, clip_id", wanted)
+    if page.next is not none { return page }
+  }
+
+  tx.page<Place>(places(Int.max_value()), "withdrawal_id, clip_id", wanted)
 }
 
 // The passage is the first of its holding that the withdrawal reaches: the withdrawal starts in the
@@ -62,13 +73,18 @@ const reaches_passage: Sql = """
     && int8range(open_withdrawal.start_at, open_withdrawal.end_at)
   """
 
-fn places() -> sql.Rows<Place> {
+// The front of the queue. It takes whole withdrawals, oldest first, until they have reached
+// `match_count` clips between them, counting a clip once for each.
+fn places(match_count: Int) -> sql.Rows<Place> {
   """
-    select held.clip_id, min(open_withdrawal.id) as withdrawal_id
-    from {access.open_withdrawals()}
-    cross join lateral (
-      select held_passage.clip_id from {access.held_passages()} where {reaches_passage} offset 0) held
-    group by held.clip_id
+    select clip_id, min(withdrawal_id) as withdrawal_id
+    from (
+      select held.clip_id, open_withdrawal.id as withdrawal_id
+      from {access.open_withdrawals()}
+      cross join lateral (
+        select held_passage.clip_id from {access.held_passages()} where {reaches_passage} offset 0) held
+      order by open_withdrawal.id fetch first ({match_count}) rows with ties) matches
+    group by clip_id
     """
 }
 
