@@ -210,16 +210,31 @@ pub Migrations is db.Schema {
         on conflict do nothing
         """,
     ).ignorable(),
-    // queue.stet says what these are. They're filled and indexed before any trigger uses them, so
-    // that the copies that are still serving don't wait for that. A track is under 2^22 ms long.
+    // queue.stet says what these are. A place is a time on a line that has every origin's tracks
+    // end to end, 2^22 ms each. A float holds 2^52 exactly, so `point_of` folds the line there.
+    //
+    // The table is filled and indexed before any trigger uses it, so that the copies that are still
+    // serving don't wait for that.
     db.step(
       "create_held_passage",
       """
         create function place_of(origin_clip_id bigint, track text, ms bigint) returns bigint
           language sql immutable parallel safe as $$
-            select (2 * origin_clip_id + (track = 'picture')::int) * 4194304 + ms $$;
+            select ((2 * origin_clip_id + (track = 'picture')::int) << 22) + ms $$;
+        create function point_of(x_at bigint, y_at bigint) returns point
+          language sql immutable parallel safe as $$
+            select point(x_at % (1::bigint << 52), ((y_at >> 52) << 22) + y_at % (1 << 22)) $$;
+        create function passage_area(gap_at bigint, start_at bigint, end_at bigint) returns box
+          language sql immutable parallel safe as $$
+            select box(point_of(gap_at, start_at), point_of(end_at - 1, end_at)) $$;
+        create function withdrawal_area(origin_clip_id bigint, track text, start_ms bigint, end_ms bigint)
+          returns box language sql immutable as $$
+            select box(
+              point_of(place_of(origin_clip_id, track, start_ms), place_of(origin_clip_id, track, start_ms)),
+              point_of(place_of(origin_clip_id, track, start_ms), place_of(origin_clip_id, track, end_ms - 1)))
+            $$;
         create function passages_of(origin_clip_id bigint, track text, held int8multirange)
-          returns table (gap_start bigint, start_at bigint, end_at bigint)
+          returns table (gap_at bigint, start_at bigint, end_at bigint)
           language sql immutable parallel safe as $$
             select place_of(origin_clip_id, track, coalesce(lag(upper(passage)) over (order by rank), 0)),
               place_of(origin_clip_id, track, lower(passage)),
@@ -227,21 +242,21 @@ pub Migrations is db.Schema {
             from unnest(held) with ordinality as listed (passage, rank) $$;
         create table removal_before_fill as select id from removal;
         create table held_passage as
-          select clip_id, passage.* from holding, passages_of(origin_clip_id, track, still_held) passage;
-        alter table held_passage add primary key (clip_id, start_at),
-          alter gap_start set not null, alter end_at set not null;
-        create index held_passage_by_place on held_passage
-          using gist (box(point(gap_start, start_at), point(end_at - 1, end_at)))
+          select clip_id, start_at, passage_area(gap_at, start_at, end_at) as area
+          from holding, passages_of(origin_clip_id, track, still_held);
+        alter table held_passage add primary key (clip_id, start_at), alter area set not null;
+        create index held_passage_by_area on held_passage using gist (area) include (clip_id)
         """,
     ).ignorable(),
-    // This then catches up with what those copies have published or removed meanwhile.
+    // Once the triggers are there, this catches up with what those copies have saved meanwhile.
     db.step(
       "keep_held_passage",
       """
         create function add_held_passages() returns trigger language plpgsql set jit = off as $$
           begin
             insert into held_passage
-            select clip_id, passage.* from new_holding, passages_of(origin_clip_id, track, still_held) passage;
+            select clip_id, start_at, passage_area(gap_at, start_at, end_at)
+            from new_holding, passages_of(origin_clip_id, track, still_held);
             return null;
           end $$;
         create trigger add_held_passages after insert on holding referencing new table as new_holding
@@ -260,9 +275,11 @@ pub Migrations is db.Schema {
               delete from held_passage where clip_id = gone.clip_id and start_at = any(gone.starts);
             end loop;
             insert into held_passage
-            select clip_id, passage.* from new_holding, passages_of(origin_clip_id, track, still_held) passage
-            except
-            select clip_id, passage.* from old_holding, passages_of(origin_clip_id, track, still_held) passage;
+            select clip_id, start_at, passage_area(gap_at, start_at, end_at) from (
+              select clip_id, passage.* from new_holding, passages_of(origin_clip_id, track, still_held) passage
+              except
+              select clip_id, passage.* from old_holding, passages_of(origin_clip_id, track, still_held) passage
+              ) changed;
             return null;
           end $$;
         create trigger update_held_passages after update on holding
@@ -273,7 +290,8 @@ pub Migrations is db.Schema {
           select clip_id from removal where id in (
             select id from removal except select id from removal_before_fill)));
         insert into held_passage
-        select clip_id, passage.* from holding, passages_of(origin_clip_id, track, still_held) passage
+        select clip_id, start_at, passage_area(gap_at, start_at, end_at)
+        from holding, passages_of(origin_clip_id, track, still_held)
         where clip_id = any(array(
           select id from clip
           where (select start_at from held_passage where clip_id = clip.id order by start_at limit 1) is null));
@@ -283,14 +301,11 @@ pub Migrations is db.Schema {
     db.step(
       "create_open_withdrawal",
       """
-        create table open_withdrawal (
-          id bigint primary key,
-          start_at bigint not null,
-          end_at bigint not null);
+        create table open_withdrawal (id bigint primary key, area box not null);
         create function open_withdrawal() returns trigger language plpgsql as $$
           begin
-            insert into open_withdrawal values (new.id,
-              place_of(new.clip_id, new.track, new.start_ms), place_of(new.clip_id, new.track, new.end_ms));
+            insert into open_withdrawal
+            values (new.id, withdrawal_area(new.clip_id, new.track, new.start_ms, new.end_ms));
             return null;
           end $$;
         create trigger open_withdrawal after insert on withdrawal
@@ -303,13 +318,8 @@ pub Migrations is db.Schema {
         set local jit = off;
         set local enable_seqscan = off;
         insert into open_withdrawal
-        select id, first, last
-        from withdrawal, place_of(clip_id, track, start_ms) first, place_of(clip_id, track, end_ms) last
-        where (
-          select clip_id from held_passage
-          where box(point(gap_start, start_at), point(end_at - 1, end_at))
-            && box(point(first, first), point(first, last - 1))
-          limit 1) is not null
+        select id, reach from withdrawal, withdrawal_area(clip_id, track, start_ms, end_ms) reach
+        where (select clip_id from held_passage where area && reach limit 1) is not null
         on conflict do nothing
         """,
     ).ignorable(),

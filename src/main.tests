@@ -1348,6 +1348,23 @@ test "moderators who remove different spans of a clip at once leave just the res
   })
 }
 
+// Clips 1 and 2^29 + 1 would share a square of the queue's index, if it weren't folded.
+test "the queue is exact to the millisecond after billions of clips" {
+  first_id = each(1 << 29, 1 << 39) + 1
+  with_server(() => {
+    _ = publish(admin(), [original(10)])
+    with db.Pool = db.new_pool(), Db = test_db.of_scene() {
+      db.transaction_no_retry(tx => tx.execute("select setval('clip_id_seq', {first_id}, false)"))
+    }
+
+    song = publish(admin(), [original(10)])
+    _ = publish(admin(), [excerpt(song, 0, 4), excerpt(song, 5, 10)])
+    sliver = publish(admin(), [excerpt(song, 4, 5)])
+    id = withdraw(admin(), song, :picture, 4, 5).int_at("id")
+    expect song == first_id and whole_queue() == [(song, id, 0, 1), (sliver, id, 0, 1)]
+  })
+}
+
 fn open_withdrawals() -> Int { test_db.rows("select id from open_withdrawal").size }
 
 test "a withdrawal is closed once it's dealt with, even by removals that overlap, and no sooner" {
@@ -1389,8 +1406,8 @@ test "an upgrade keeps the queue as it was, and opens only the withdrawals that 
 
 // The song was there in time for `held_passage` to be filled with it, and the loop wasn't.
 const filled_with_the_song: Sql = """
-  insert into held_passage select clip_id, passage.*
-  from holding, passages_of(origin_clip_id, track, still_held) passage where clip_id = 1
+  insert into held_passage select clip_id, start_at, passage_area(gap_at, start_at, end_at)
+  from holding, passages_of(origin_clip_id, track, still_held) where clip_id = 1
   """
 
 test "an upgrade catches up with what an earlier build publishes and removes during it" {

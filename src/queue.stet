@@ -3,10 +3,15 @@
 // A clip only ever moves back, so paging misses none. A removal can only take withdrawals away from
 // it, and since withdrawals take turns, a new one has a higher id than any that has been seen.
 //
-// It compares two tables, whose times are on one line that has every origin's tracks end to end.
-// Triggers add to both, so they're right as each write commits, even one by an earlier build.
-// - `held_passage` has each range of a holding's `still_held`, and where the gap before it starts.
+// It's found from two tables. Triggers add to both, so they're right as each write commits, even
+// one by an earlier build.
+// - `held_passage` has each range of a holding's `still_held`.
 // - `open_withdrawal` has each withdrawal, until it's found to have nothing outstanding.
+//
+// Their rows are areas in a square that each origin's track has to itself. Two areas meet if the
+// withdrawal starts in the passage or the gap before it (x), and ends after the passage starts (y).
+// That's the first passage of a clip that the withdrawal reaches. So the index finds each clip
+// once, and passes over every clip that has nothing outstanding.
 import format
 import json { Json }
 import sql { Row }
@@ -60,19 +65,6 @@ fn find_page(edit tx: Tx, wanted: db.PageRequest) -> Page<Place> {
   tx.page<Place>(places(Int.max_value()), "withdrawal_id, clip_id", wanted)
 }
 
-// The passage is the first of its holding that the withdrawal reaches: the withdrawal starts in the
-// passage or the gap before it, and ends after the passage starts. The boxes say that in the words
-// of the index, which so passes over every clip that has nothing outstanding. They're of floats, so
-// the ranges have the last word.
-const reaches_passage: Sql = """
-  box(point(held_passage.gap_start, held_passage.start_at), point(held_passage.end_at - 1, held_passage.end_at))
-    && box(
-      point(open_withdrawal.start_at, open_withdrawal.start_at),
-      point(open_withdrawal.start_at, open_withdrawal.end_at - 1))
-  and int8range(held_passage.start_at, held_passage.end_at)
-    && int8range(open_withdrawal.start_at, open_withdrawal.end_at)
-  """
-
 // The front of the queue. It takes whole withdrawals, oldest first, until they have reached
 // `match_count` clips between them, counting a clip once for each.
 fn places(match_count: Int) -> sql.Rows<Place> {
@@ -82,7 +74,8 @@ fn places(match_count: Int) -> sql.Rows<Place> {
       select held.clip_id, open_withdrawal.id as withdrawal_id
       from {access.open_withdrawals()}
       cross join lateral (
-        select held_passage.clip_id from {access.held_passages()} where {reaches_passage} offset 0) held
+        select held_passage.clip_id from {access.held_passages()}
+        where held_passage.area && open_withdrawal.area offset 0) held
       order by open_withdrawal.id fetch first ({match_count}) rows with ties) matches
     group by clip_id
     """
@@ -151,8 +144,8 @@ fn keep_closing_withdrawals() {
       database.use_indexes(edit tx)
       tx.execute("""
         delete from {access.open_withdrawals_to_close()} where (
-          select held_passage.clip_id from {access.held_passages()} where {reaches_passage} limit 1
-          ) is null
+          select held_passage.clip_id from {access.held_passages()}
+          where held_passage.area && open_withdrawal.area limit 1) is null
         """)
     })
   }
