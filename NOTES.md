@@ -1,7 +1,7 @@
 # Notes
 
 ## Open questions about the spec
-- Should a clip's removals also show each cut as it was sent? They always have, but a cut with `slack_ms` can take in milliseconds that were never withdrawn, or are in an earlier removal, and rule 10 keeps those out of a removal. So only what was outstanding in a cut is saved and listed, and the rest of its edges isn't kept. If that rest is withdrawn later, it's outstanding, though the moderator has already blanked it.
+None.
 
 ## Rules that must always hold
 1. Every millisecond of my clip's sound, and of its picture, traces to exactly one original: the one that it really came from.
@@ -11,7 +11,7 @@
 5. Nobody but me can withdraw what I made.
 6. A clip is published whole or not at all, and its timeline never changes afterward.
 7. No clip, withdrawal or removal is ever changed or erased.
-8. However much I have published, or tried to, I can still withdraw my work at once.
+8. However much I have published, or tried to, however much my work was reused, and whatever moderators are doing, I can still withdraw it at once.
 9. Nothing that another account sends uses up my clips or my withdrawals.
 10. Every withdrawn millisecond of a clip is either outstanding or in exactly one removal, even when moderators work at once on different copies of the server. No other millisecond is in either.
 11. A clip is in the queue for exactly as long as it has something outstanding.
@@ -41,6 +41,7 @@
 - On a busy server, a withdrawal goes ahead of its creator's clips that are still waiting, so one of those may then be refused for reusing it.
 - The service takes a moderator's word that a span was muted or blanked.
 - A span's first `slack_ms` and its last are its edges, and the rest is its middle. It's accepted if all of its middle is outstanding, and at least one millisecond of the span is. Whatever was outstanding in it is then dealt with, and nothing else.
+- A clip's removals list only what was outstanding in a cut, and not the cut as it was sent. An edge that's withdrawn later is outstanding.
 - A span gets `not_withdrawn` if some of its middle holds no withdrawn material, or none of the span does. It gets `already_removed` if some of its middle has been removed, or nothing in it is outstanding.
 - Slack doesn't let a span go past the clip's end, or overlap another in its request. A `slack_ms` of null gets 400.
 - A removal's span that ends beyond an hour gets 422 `past_end`, where a withdrawal's gets 400.

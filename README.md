@@ -11,7 +11,7 @@ It needs Postgres 14 or later. Any number of copies can share one database, and 
 
 That serves http://127.0.0.1:8080 on a development database. To use your own, set `DATABASE_URL` and run the program by itself. `HOST`, `PORT` and `HOSTS` say where it listens, and which names it answers to.
 
-The first start on a database from an earlier build checks every saved clip against the rules below, and stops if one breaks them. That takes about a second for 500,000 runs. On a much larger one, stop the other copies first, since a migration gives up if it keeps them waiting. The first start of a build that has the queue also reads every run once, and the other copies can keep serving meanwhile.
+The first start on a database from an earlier build checks every saved clip against the rules below, and stops if one breaks them. That takes about a second for 500,000 runs. On a much larger one, stop the other copies first, since a migration gives up if it keeps them waiting. The first start of a build that has the queue also reads every run once, and the first that has the queue's index takes about 90 s for 8 million runs. The other copies can keep serving meanwhile. After that, the database needs no tending beyond Postgres's own autovacuum.
 
 ## An example
 The admin adds Ann and Bo, and gets their tokens.
@@ -100,12 +100,16 @@ Times are whole milliseconds, and a span includes its start but not its end. A `
 - A withdrawal doesn't queue behind its creator's clips, but it does wait for clips that are already being saved, which is a few seconds if they're the largest. If several accounts together have over 500 requests on their way, every request waits longer, withdrawals included.
 - A write that's already on its way may finish just after its token is replaced.
 - A page of a withdrawal's spans takes longer the more its source has been reused.
-- A removal has up to 1,000 spans. A clip's removals take turns, and on the largest clip each takes about half a second, or more once it has very many removed spans.
+- A removal has up to 1,000 spans. A clip's removals take turns, and on the largest clip each takes about half a second, even if it has 10,000 origins, or more once it has very many removed spans. What else the database holds, or used to, doesn't change that.
 - With slack, a span can have up to 101 parts, if its edges hold many withdrawn slivers. A removal of 1,000 such spans takes about 12 s, or 35 s once the clip has nearly two million removed spans. A removal is given up after two minutes.
 - Each copy of the server works on five removals at once, and on three reads of the queue, of outstanding spans or of a clip's removals. That leaves half of its 16 connections for others. One moderator gets at most two of the five, and two of the three. The rest wait, and get 503 after 30 s.
   - So a moderator's removal waits if two of their own are under way, which includes one whose body is still arriving, or that's waiting for its clip. Their read waits if two of their own reads are, and never for a removal. Replacing their token doesn't end a stalled upload, though restarting the copy does.
   - It takes three moderators to hold up everyone's removals, and two to hold up everyone's reads.
-- A page of the queue takes longer with each clip that plays any of a withdrawn-from track, once for each such track, even after it's dealt with. For 20,000 remixes of a song it takes about 0.2 s, and up to 0.9 s if each has 200 rows or the song has 200 withdrawals. It can pass a second if each of them mixes many withdrawn originals, or if the page has many large clips, or clips with hundreds of thousands of removed spans.
+- A page of the queue takes longer with each match, which is a clip and a withdrawal that has something outstanding in it. Clips that have nothing outstanding add nothing, however many there are, and nor does a withdrawal from about 10 s after it's dealt with.
+  - A page near the front only reads the oldest withdrawals, until they have 5,000 matches between them, or failing that 500,000. Any other page reads every match, and so does the last.
+  - With 20,000 remixes of a song waiting, the first page takes about 0.1 s. With 200 withdrawals from the song, or 20,000 withdrawn originals, a later page takes 0.3 s, and the last 0.7 s. A page of 1,000 clips of 200 rows each takes about half a second.
+  - A page can pass a second if it reads over about 300,000 matches or 30,000 withdrawals, or if it has many large clips, or clips with hundreds of thousands of removed spans.
+  - **The queue can still fail to answer,** with 504 after 30 s, in two ways. One is a page that has to read over about 10 million matches, or 2 million withdrawals. With 40,000 medleys that 198 withdrawals each reach, which is 8 million matches, the last page took 18 s, and the others under a second. Working on the front of the queue cures that, unless its withdrawals reach that many clips themselves. The other is a page with hundreds of the largest clips, or several that have millions of removed spans, and a smaller `?limit=` cures that. It also gets 503 if it has waited 30 s for its turn, as above.
 - A withdrawal's progress takes longer the more its source has been reused: under 0.1 s for 20,000 remixes of three excerpts, and 0.7 s if each plays the track in 99 runs, so with nearly 200 it can pass a second.
 
 ## What's proved, and what's tested
