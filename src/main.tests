@@ -1585,6 +1585,26 @@ test "one moderator's slow reads keep no other from the queue" {
   })
 }
 
+test "one moderator's slow reads of a withdrawal's progress hold up no withdrawal" {
+  with_server(() => {
+    (max, mo) = (add_account("max", :moderator), add_account("mo", :moderator))
+    (remix, song) = (add_affected_clip(), publish(admin(), [original(10)]))
+    _ = tasks.all(
+      () => hold_lock("lock table holding", 2500ms),
+      () => {
+        wait(100ms)
+        tasks.each_index(20, _ => { expect max.get("/withdrawals/1").status() == 200 })
+      },
+      () => {
+        wait(1s)
+        expect_prompt(201, () => withdraw(admin(), song, :sound, 0, 1))
+        expect_prompt(200, () => mo.get("/clips/{remix}/outstanding"))
+        expect_prompt(200, () => mo.get("/withdrawals/1/affected"))
+      },
+    )
+  })
+}
+
 // ## Cuts with slack
 
 fn cut(moderator: TestClient, clip_id: Int, spans: [TrackSpan], slack_ms: Int) -> Reply {
