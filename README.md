@@ -104,12 +104,13 @@ Times are whole milliseconds, and a span includes its start but not its end. A `
 - With slack, a span can have up to 101 parts, if its edges hold many withdrawn slivers. A removal of 1,000 such spans takes about 12 s, or 35 s once the clip has nearly two million removed spans. A removal is given up after two minutes.
 - Each copy of the server works on five removals at once, and on three reads of the queue, of outstanding spans or of a clip's removals. That leaves half of its 16 connections for others. One moderator gets at most two of the five, and two of the three. The rest wait, and get 503 after 30 s.
   - So a moderator's removal waits if two of their own are under way, which includes one whose body is still arriving, or that's waiting for its clip. Their read waits if two of their own reads are, and never for a removal. Replacing their token doesn't end a stalled upload, though restarting the copy does.
+  - Apart from those, an account has two reads of a withdrawal's progress or spans under way at once, and its others wait in the same way.
   - It takes three moderators to hold up everyone's removals, and two to hold up everyone's reads.
 - A page of the queue takes longer with each match, which is a clip and a withdrawal that has something outstanding in it. Clips that have nothing outstanding add nothing, however many there are, and nor does a withdrawal from about 10 s after it's dealt with.
   - A page near the front only reads the oldest withdrawals, until they have 5,000 matches between them, or failing that 500,000. Any other page reads every match, and so does the last.
   - With 20,000 remixes of a song waiting, the first page takes about 0.1 s. With 200 withdrawals from the song, or 20,000 withdrawn originals, a later page takes 0.3 s, and the last 0.7 s. A page of 1,000 clips of 200 rows each takes about half a second.
   - A page can pass a second if it reads over about 300,000 matches or 30,000 withdrawals, or if it has many large clips, or clips with hundreds of thousands of removed spans.
-  - **The queue can still fail to answer,** with 504 after 30 s, in two ways. One is a page that has to read over about 10 million matches, or 2 million withdrawals. With 40,000 medleys that 198 withdrawals each reach, which is 8 million matches, the last page took 18 s, and the others under a second. Working on the front of the queue cures that, unless its withdrawals reach that many clips themselves. The other is a page with hundreds of the largest clips, or several that have millions of removed spans, and a smaller `?limit=` cures that. It also gets 503 if it has waited 30 s for its turn, as above.
+  - **The queue can still fail to answer,** with 504 after 30 s, in two ways. One is a page that has to read over about 10 million matches, or 2 million withdrawals. With 40,000 medleys that 198 withdrawals each reach, which is 8 million matches, the last page took 18 s, and the others under a second. Working on the front of the queue cures that, unless its withdrawals reach that many clips themselves. The other is a page that's full of the largest clips, or has many with millions of removed spans, and a smaller `?limit=` cures that. It also gets 503 if it has waited 30 s for its turn, as above.
 - A withdrawal's progress takes longer the more its source has been reused: under 0.1 s for 20,000 remixes of three excerpts, and 0.7 s if each plays the track in 99 runs, so with nearly 200 it can pass a second.
 
 ## What's proved, and what's tested
@@ -145,7 +146,7 @@ The numbers are those of the rules in NOTES.md. Only part of each rule is proved
 - It agrees on cuts with slack too: which are accepted, which span a refusal names, and what each removes (10, 12, 13).
 - When moderators work on one clip through two copies of the server, while more is withdrawn, each withdrawn millisecond ends up outstanding or in one removal, and the queue agrees (10, 11). Each cut with slack that's accepted has all of its middle to itself, and removes nothing outside its span (12).
 - Withdrawals from before there were removals are in the queue.
-- A withdrawal is prompt behind 100 removals, or one that's slow to commit (8).
+- A withdrawal is prompt behind 100 removals, one that's slow to commit, or a moderator's slow reads (8).
 - Other moderators are answered at once, whatever mix of stalled uploads, slow removals and reads one has on its way (14).
 - With 20,000 ordinary clips waiting or dealt with, a page of the queue and a withdrawal's progress take under a second. slow/backlog.py tries four kinds of backlog, and the gate doesn't run it.
 - Clips and withdrawals that have nothing outstanding add next to nothing to what the queue reads (15). An upgrade keeps the queue as it was, with whatever an earlier build saves meanwhile.

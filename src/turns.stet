@@ -7,18 +7,21 @@ import error
 import server/http
 import server/slots
 
-// Together they have half of a copy's connections, unless SQL_POOL changes those.
-table Work | max_at_once: Int {
-  reading  | 3
-  removing | 5
+// The first two have half of a copy's connections between them, unless SQL_POOL changes those.
+// Creators follow their withdrawals too, so that has no shared slots for them to fill.
+table Work  | max_at_once: Int {
+  reading   | 3
+  removing  | 5
+  following | Int.max_value()
 }
 
 // That's of each kind. It leaves a slot for removing even if a second moderator's are all waiting
 // for the first one's clip.
-const max_per_moderator = 2
+const max_per_account = 2
 
 fn work_of(request: http.Request) -> Work? {
   path = request.path
+  if path.starts_with("/withdrawals/") { return Work.following }
   if path.ends_with("/removals") and request.method == "POST" { return Work.removing }
   if path == "/queue" or path.ends_with("/outstanding") or path.ends_with("/removals") {
     return Work.reading
@@ -44,7 +47,7 @@ pub ModeratorsTakeTurns is http.Order<Text> {
 
     // A request waits for its own account's slot first, so that it holds no shared one meanwhile.
     account = arrived.caller() else "nobody"
-    in_turn("{work} by {account}", max_per_moderator, () => {
+    in_turn("{work} by {account}", max_per_account, () => {
       in_turn(work.name, work.max_at_once, () => http.UsualOrder {}.answer(edit arrived, steps))
     })
   }
