@@ -1,6 +1,6 @@
 # Remix Credit Trail
 
-An HTTP service on Postgres that traces each moment of a remixed short video to its original creator, and finds exactly what must go when permission is withdrawn.
+An HTTP service on Postgres that traces each moment of a remixed short video to its original creator, and finds exactly what must go when permission is withdrawn. It never sees the video, so it takes a creator's word that material is original, and a moderator's that a span was muted or blanked.
 
 ## Running it
 It needs Postgres 14 or later. Any number of copies can share one database, and they create its tables themselves.
@@ -123,7 +123,7 @@ The numbers are those of the rules in NOTES.md. Only part of each rule is proved
 - **Who withdraws (5).** A withdrawal is saved only if the caller was found to be the clip's creator, and it's of the passage that they asked for.
 - **Timelines (6).** A clip is published only if both of its tracks are saved and traced as they were registered, under the id in the reply. Each saved segment reads back as it was registered.
 - **Hourly counts (8).** As a request is let in, a clip isn't counted as a withdrawal, nor a withdrawal as a clip. The rest is only tested: that each try counts once and against its own account, the limit of 2,000, what a refused try uses up, and that a withdrawal is prompt.
-- **Removals (10, 12, 13).** A removal is saved only if its spans lie within the clip, and searches find that all of each span's middle is withdrawn and none of it is removed. Working out the middle is only tested.
+- **Removals (10, 12).** A removal is saved only if its spans lie within the clip, and searches find that all of each span's middle is withdrawn and none of it is removed. Working out the middle is only tested.
   - With no slack, the spans are saved as they were sent. With slack, what's saved is exactly what was found outstanding in them, and each had some.
   - It takes the clip's lock before it looks for what's removed or outstanding.
   - Two spans of a request count as overlapping exactly when they share a millisecond of one track.
@@ -143,13 +143,13 @@ The numbers are those of the rules in NOTES.md. Only part of each rule is proved
 **Only tested:**
 - On random histories, the server agrees with a model that keeps every millisecond. That covers origins, trails, credits and their order, affected spans and where they're split, a withdrawal's `borrowed`, and which clips and withdrawals are accepted.
 - The model also agrees on which removals are accepted, what's outstanding, the queue and its order, and each withdrawal's progress (10, 11). Paging the queue misses no clip while others remove and withdraw.
-- It agrees on cuts with slack too: which are accepted, which span a refusal names, and what each removes (10, 12, 13).
+- It agrees on cuts with slack too: which are accepted, which span a refusal names, and what each removes (10, 12).
 - When moderators work on one clip through two copies of the server, while more is withdrawn, each withdrawn millisecond ends up outstanding or in one removal, and the queue agrees (10, 11). Each cut with slack that's accepted has all of its middle to itself, and removes nothing outside its span (12).
 - Withdrawals from before there were removals are in the queue.
 - A withdrawal is prompt behind 100 removals, one that's slow to commit, or a moderator's slow reads (8).
-- Other moderators are answered at once, whatever mix of stalled uploads, slow removals and reads one has on its way (14).
+- Other moderators are answered at once, whatever mix of stalled uploads, slow removals and reads one has on its way (13).
 - With 20,000 ordinary clips waiting or dealt with, a page of the queue and a withdrawal's progress take under a second. slow/backlog.py tries four kinds of backlog, and the gate doesn't run it.
-- Clips and withdrawals that have nothing outstanding add next to nothing to what the queue reads (15). An upgrade keeps the queue as it was, with whatever an earlier build saves meanwhile.
+- Clips and withdrawals that have nothing outstanding add next to nothing to what the queue reads (14). An upgrade keeps the queue as it was, with whatever an earlier build saves meanwhile.
 - Publishing, removals, the queue and the other searches cost the database about the same, however out of date its statistics are. slow/in_use.py times the queue and removals at full size, and the gate doesn't run it.
 - A clip that races a withdrawal is either refused or on the moderators' first list, even across two copies of the server.
 - Each route turns away the wrong callers.
