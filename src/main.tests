@@ -1,7 +1,5 @@
 // These tests run the real server beside an empty database, on a simulated network and clock.
-import format
 import json
-import keys { FakeKeys }
 import random
 import sim
 import sql
@@ -9,35 +7,25 @@ import tasks
 import server/access_test { Customer }
 import server/db { Schema }
 import server/request_search
-import server/scenarios { Reply, TestClient, anonymous, as_user, set_peer, wait }
+import server/scenarios { Reply, TestClient, anonymous, set_peer, wait }
 import server/test_db
 import ./lineage { Run }
-import ./spans { Ms, Track, TrackSpan, max_clip_ms }
-import ./timelines { Excerpt, Original, Segment }
+import ./spans { Track, TrackSpan, max_clip_ms }
+import ./timelines { Segment }
+import ./scenes/helpers {
+  AffectedSpan, FewSeeds, Kind, QueueItem, Queued, Way, add_account, add_affected_clip, admin,
+  affected_at, all_items, count_clips, count_let_in, credits_of, cut, excerpt, hold_lock,
+  open_withdrawals, original, origins_of, outcome_of, outstanding_in, pausable_commits,
+  pausable_first_moderator, pausable_removals, pause_commits, picture_at, post_clip, progress_of,
+  publish, refusal, removals_of, remove, removed_from, send_try, sound_at, steps_of, time_at,
+  trail_of, whole_queue, with_key, with_server, withdraw,
+}
 
 with scenarios
 
-const admin_token: Str = "the admin's token for tests"
-
-// The test database accepts any client, so its password is empty.
-with Keys, KeyChecks =
-  FakeKeys.with_keys([("DATABASE_URL", "".bytes), ("ADMIN_TOKEN", admin_token.bytes)])
-
-fn with_server(scene: fn()) { test_db.run(main, database.Migrations.steps, scene) }
+with Keys, KeyChecks = helpers.test_keys()
 
 // ## Accounts
-
-fn with_token(name: Str, token: Str) -> TestClient {
-  as_user(name).with_header("authorization", "Bearer {token}")
-}
-
-fn admin() -> TestClient { with_token("admin", admin_token) }
-
-fn add_account(name: Str, role: Role = :creator) -> TestClient {
-  body = json.object().text("name", name).text("role", role.name).finish()
-  id = admin().post("/accounts", body).int_at("id")
-  with_token(name, admin().post("/accounts/{id}/token", "").text_at("token"))
-}
 
 test "only the admin hands out tokens, and a new token ends the last one" {
   with_server(() => {
@@ -58,27 +46,6 @@ test "no stored token is an admin's" {
 }
 
 // ## Publishing
-
-fn original(duration_ms: Int) -> Segment { :original(Original { duration_ms }) }
-
-fn excerpt(clip_id: Int, start_ms: Ms, end_ms: Ms) -> Segment {
-  :excerpt(Excerpt { clip_id, start_ms, end_ms })
-}
-
-fn post_clip(creator: TestClient, sound: [Segment], picture: [Segment]) -> Reply {
-  title = "by {creator.name}"
-  body = json.object().put("title", title).put("sound", sound).put("picture", picture).finish()
-  creator.post("/clips", body)
-}
-
-// Publishes a clip whose two tracks are cut alike, and returns its id.
-fn publish(creator: TestClient, both: [Segment]) -> Int {
-  post_clip(creator, both, both).int_at("id")
-}
-
-fn refusal(reply: Reply) -> Text { "{reply.status()} {reply.text_at("code")}" }
-
-fn count_clips() -> Int { test_db.rows("select id from clip").size }
 
 test "anyone can read a clip's timelines as they were registered" {
   with_server(() => {
@@ -195,22 +162,6 @@ test "large clips may use all of an hour's allowance, and ordinary ones don't ne
 
 // ## Origins
 
-// Follows `next` to the end of a list. The path has to have a query already.
-fn all_items<T: json.Json + Owned>(client: TestClient, path: Str, from: Str = "") -> List<T> {
-  var items = List<T>(), after: Text = from
-  loop {
-    reply = client.get("{path}&after={after}")
-    items.append(json.decode<List<T>>(reply.json_at("items")))
-    after = json.parse(reply.body).at("next").opt_text() else return items
-  }
-}
-
-// Each run is written as its start, its end, and the clip and time that it came from.
-fn origins_of(clip_id: Int, track: Track) -> List<Text> {
-  all_items<Run>(anonymous(), "/clips/{clip_id}/origins?track={track}&limit=2")
-    .map(run => "{run.start_ms}-{run.end_ms} {run.origin_clip_id}@{run.origin_start_ms}")
-}
-
 test "sound and picture are traced apart, through a remix of a remix" {
   with_server(() => {
     ann = add_account("ann")
@@ -240,17 +191,6 @@ test "loops of loops may borrow 10,000 pieces, and no more" {
 }
 
 // ## Trails
-
-data TrailStep is json.Json { clip_id: Int, at_ms: Int, creator_name: Text }
-
-fn steps_of(trail: Reply) -> List<Text> {
-  json.decode<List<TrailStep>>(trail.json_at("steps"))
-    .map(step => "{step.creator_name} {step.clip_id}@{step.at_ms}")
-}
-
-fn trail_of(clip_id: Int, track: Track, at_ms: Int) -> Reply {
-  anonymous().get("/clips/{clip_id}/trail?track={track}&at_ms={at_ms}")
-}
 
 test "a moment is followed back through every remix" {
   with_server(() => {
@@ -307,13 +247,6 @@ test "a trail that doesn't lead to its origin isn't shown" {
 
 // ## Credits
 
-data CreditLine is json.Json { creator_name: Text, picture_ms: Int, sound_ms: Int }
-
-fn credits_of(clip_id: Int) -> List<(Text, Int, Int)> {
-  json.decode<List<CreditLine>>(anonymous().get("/clips/{clip_id}/credits").json_at("credits"))
-    .map(line => (line.creator_name, line.picture_ms, line.sound_ms))
-}
-
 test "time goes to whoever first made it, each time it plays, and none to a go-between" {
   with_server(() => {
     (ann, bo) = (add_account("ann"), add_account("bo"))
@@ -364,11 +297,6 @@ test "credits that don't add up to the clip's length aren't shown" {
 }
 
 // ## Withdrawals
-
-fn withdraw(creator: TestClient, clip_id: Int, track: Track, start_ms: Int, end_ms: Int) -> Reply {
-  body = json.object().put("track", track).put("start_ms", start_ms).put("end_ms", end_ms).finish()
-  creator.post("/clips/{clip_id}/withdrawals", body)
-}
 
 test "only a clip's creator withdraws from it, and only moderators list withdrawals" {
   with_server(() => {
@@ -462,23 +390,6 @@ test "a refusal tells whether the passage is withdrawn, however full the track i
 }
 
 // ## Affected spans
-
-data AffectedSpan is json.Json {
-  withdrawal_id: Int,
-  clip_id: Int,
-  track: Track,
-  start_ms: Int,
-  end_ms: Int,
-  origin_clip_id: Int,
-  origin_start_ms: Int,
-}
-
-// Each span is written as its clip, track and times, and its start in the original.
-fn affected_at(client: TestClient, path: Str) -> List<Text> {
-  all_items<AffectedSpan>(client, "{path}/affected?limit=2").map(
-    span => "{span.clip_id} {span.track} {span.start_ms}-{span.end_ms} @{span.origin_start_ms}"
-  )
-}
 
 test "a withdrawal marks just its own material, in every descendant" {
   with_server(() => {
@@ -657,25 +568,6 @@ test "a clip that races a withdrawal is refused, or is on the moderators' first 
   })
 }
 
-// With this, a new clip's commit waits while the test holds lock 99.
-const pausable_commits: Sql = """
-  create function pause() returns trigger language plpgsql as
-    'begin perform pg_advisory_xact_lock(99); return null; end';
-  create constraint trigger pause after insert on clip deferrable initially deferred
-    for each row execute function pause()
-  """
-
-fn hold_lock(taking: sql.Statement, time: Duration) {
-  with db.Pool = db.new_pool(), Db = test_db.of_scene() {
-    db.transaction_no_retry(tx => {
-      tx.execute(taking)
-      wait(time)
-    })
-  }
-}
-
-fn pause_commits(time: Duration) { hold_lock("select pg_advisory_xact_lock(99)", time) }
-
 test "a withdrawal waits for a clip that has been cleared, but is slow to commit" {
   test_db.run(main, database.Migrations.steps, inserts: [pausable_commits], () => {
     (ann, bo) = (add_account("ann"), add_account("bo"))
@@ -695,8 +587,6 @@ test "a withdrawal waits for a clip that has been cleared, but is slow to commit
     expect published.status() == 201 and listed == 2
   })
 }
-
-fn time_at(reply: Reply, field: Str) -> Moment { json.decode<Moment>(reply.json_at(field)) }
 
 fn published_at(clip_id: Int) -> Moment {
   time_at(anonymous().get("/clips/{clip_id}"), "published_at")
@@ -753,8 +643,6 @@ test "no clip that holds withdrawn material is dated after the withdrawal" {
 }
 
 // ## Retries
-
-fn with_key(client: TestClient) -> TestClient { client.with_header("idempotency-key", "k") }
 
 // Like the next test, this runs many times, with a different crash or lost reply each time.
 test "a retry publishes a remix once, and traces all of it" {
@@ -841,47 +729,7 @@ test "what's kept for a retry is small, however long the receipt is" {
 
 // ## Hourly limits
 
-// A run of the tests that take this sends hundreds or thousands of requests, so a few will do.
-type FewSeeds = u64 where it < 16
-
-type Kind = clip | withdrawal
-
-// What a try is like. Whatever becomes of it, it counts.
-type Way = valid | with_key | malformed | past_end | on_others_clip | on_no_clip
-
-// Each account has a song, whose id is 1 or 2.
-fn send_try(creator: TestClient, song: Int, kind: Kind, way: Way, at: Int) -> Reply {
-  (client, clip_id, start_ms) = match way {
-    :valid | :malformed => (creator, song, at)
-    :with_key => (creator.with_header("idempotency-key", kind.name), song, 0)
-    :past_end => (creator, song, 10_000)
-    :on_others_clip => (creator, 3 - song, at)
-    :on_no_clip => (creator, 1_000_000, at)
-  }
-
-  match kind {
-    :clip if way == :malformed => client.post("/clips", "")
-    :clip => post_clip(client, [original(1)], [excerpt(clip_id, start_ms, start_ms + 1)])
-    :withdrawal if way == :malformed => client.post("/clips/{clip_id}/withdrawals", "")
-    :withdrawal => withdraw(client, clip_id, :sound, start_ms, start_ms + 1)
-  }
-}
-
 fn count_withdrawals() -> Int { test_db.rows("select id from withdrawal").size }
-
-// Sends a batch of tries all at once. Returns how many got past the hourly limit.
-fn count_let_in(size: Int, send: concurrent fn(Int) -> Reply) -> Int {
-  replies = tasks.map_index(size, send)
-  for reply in replies {
-    expect reply.status() < 500
-    if reply.status() == 429 {
-      expect refusal(reply) == "429 too_many"
-      expect reply.header("retry-after").to_int() is some(1..=3600)
-    }
-  }
-
-  replies.count(reply => reply.status() != 429)
-}
 
 test "a try is let in unless its own account has had 2,000 of its own kind" (seed: FewSeeds) {
   set_time_limit(10m)
@@ -978,38 +826,6 @@ test "a withdrawal is prompt, whatever clips its creator has on their way" (seed
 }
 
 // ## Removals
-
-fn sound_at(start_ms: Int, end_ms: Int) -> TrackSpan {
-  TrackSpan { track: :sound, start_ms, end_ms }
-}
-
-fn picture_at(start_ms: Int, end_ms: Int) -> TrackSpan {
-  TrackSpan { track: :picture, start_ms, end_ms }
-}
-
-fn remove(moderator: TestClient, clip_id: Int, spans: [TrackSpan]) -> Reply {
-  moderator.post("/clips/{clip_id}/removals", json.object().put("spans", spans).finish())
-}
-
-data RemovedSpan is json.Json { span: format.Flat<TrackSpan>, removal_id: Int, moderator_id: Int }
-
-fn removals_of(clip_id: Int) -> List<RemovedSpan> {
-  all_items<RemovedSpan>(admin(), "/clips/{clip_id}/removals?limit=2")
-}
-
-fn removed_from(clip_id: Int) -> List<TrackSpan> {
-  removals_of(clip_id).map(removed => removed.span.value)
-}
-
-// Returns a remix of 100 ms. On both tracks, it holds withdrawn material from 20 to 80.
-fn add_affected_clip() -> Int {
-  ann = add_account("ann")
-  song = publish(ann, [original(1000)])
-  remix = publish(ann, [original(10), excerpt(song, 490, 530), excerpt(song, 500, 550)])
-  for track in Track.all { expect withdraw(ann, song, track, 500, 530).status() == 201 }
-
-  remix
-}
 
 test "a removal's spans are listed as they were sent, sound first, with who removed them" {
   with_server(() => {
@@ -1109,10 +925,6 @@ test "a retry records a removal once, and whole" {
 
 // ## What's outstanding
 
-fn outstanding_in(clip_id: Int, limit: Int = 2) -> List<TrackSpan> {
-  all_items<TrackSpan>(admin(), "/clips/{clip_id}/outstanding?limit={limit}")
-}
-
 test "outstanding spans are joined, however long, and are the same at every page size" {
   set_time_limit(2m)
   with_server(() => {
@@ -1165,13 +977,6 @@ test "a span that grows between two pages is listed whole" {
 
 // ## A withdrawal's progress
 
-fn progress_of(withdrawal_id: Int) -> List<Int> {
-  reply = admin().get("/withdrawals/{withdrawal_id}")
-  ["clips_affected", "affected_ms", "clips_outstanding", "outstanding_ms"][..].map(
-    field => reply.int_at(field)
-  )
-}
-
 test "progress counts material each time it plays, and a removal counts for later withdrawals" {
   with_server(() => {
     ann = add_account("ann")
@@ -1216,17 +1021,6 @@ test "a withdrawal from before there were removals is outstanding, until it's de
 }
 
 // ## The queue
-
-data QueueItem is json.Json { clip_id: Int, withdrawal_id: Int, sound_ms: Int, picture_ms: Int }
-
-// A clip, and then its withdrawal, its sound and its picture.
-type Queued = (Int, Int, Int, Int)
-
-fn QueueItem.queued(self) -> Queued { (@clip_id, @withdrawal_id, @sound_ms, @picture_ms) }
-
-fn whole_queue() -> List<Queued> {
-  all_items<QueueItem>(admin(), "/queue?limit=2").map(item => item.queued())
-}
 
 // Follows `next` to the end of the queue, a clip at a time.
 fn clips_after(first_page: Reply) -> List<Int> {
@@ -1365,8 +1159,6 @@ test "the queue is exact to the millisecond after billions of clips" {
   })
 }
 
-fn open_withdrawals() -> Int { test_db.rows("select id from open_withdrawal").size }
-
 test "a withdrawal is closed once it's dealt with, even by removals that overlap, and no sooner" {
   with_server(() => {
     remix = add_affected_clip()
@@ -1439,14 +1231,6 @@ test "a withdrawal doesn't queue behind 100 removals, which use up none of the h
   })
 }
 
-// With this, a removal's commit waits while the test holds lock 99.
-const pausable_removals: Sql = """
-  create function pause() returns trigger language plpgsql as
-    'begin perform pg_advisory_xact_lock(99); return null; end';
-  create constraint trigger pause after insert on removal deferrable initially deferred
-    for each row execute function pause()
-  """
-
 test "a withdrawal doesn't wait for a clip's last removal, and keeps the clip in the queue" {
   test_db.run(main, database.Migrations.steps, inserts: [pausable_removals], () => {
     ann = add_account("ann")
@@ -1502,14 +1286,6 @@ test "a moderator's stalled uploads hold up no other, even once their token is r
     )
   })
 }
-
-// With this, the commit of a removal by account 2 waits while the test holds lock 99.
-const pausable_first_moderator: Sql = """
-  create function pause() returns trigger language plpgsql as
-    'begin perform pg_advisory_xact_lock(99); return null; end';
-  create constraint trigger pause after insert on removal deferrable initially deferred
-    for each row when (new.moderator_id = 2) execute function pause()
-  """
 
 // What a request that's on its way may be like.
 type Load = stalled_removal | stalled_read | slow_removal | plain_read
@@ -1606,17 +1382,6 @@ test "one moderator's slow reads of a withdrawal's progress hold up no withdrawa
 }
 
 // ## Cuts with slack
-
-fn cut(moderator: TestClient, clip_id: Int, spans: [TrackSpan], slack_ms: Int) -> Reply {
-  body = json.object().put("spans", spans).put("slack_ms", slack_ms).finish()
-  moderator.post("/clips/{clip_id}/removals", body)
-}
-
-// The status, with any code and the field that it's about.
-fn outcome_of(reply: Reply) -> Text {
-  if reply.status() <= 400 { return "{reply.status()}" }
-  "{refusal(reply)} {reply.text_at("field")}"
-}
 
 test "a moderator sends cuts that were made on whole frames" {
   with_server(() => {
