@@ -14,11 +14,11 @@ import ./spans { Track, TrackSpan, max_clip_ms }
 import ./timelines { Segment }
 import ./scenes/helpers {
   AffectedSpan, FewSeeds, Kind, QueueItem, Queued, Way, add_account, add_affected_clip, admin,
-  affected_at, all_items, count_clips, count_let_in, credits_of, cut, excerpt, hold_lock,
+  affected_at, all_items, count_clips, count_let_in, credits_of, excerpt, hold_lock,
   open_withdrawals, original, origins_of, outcome_of, outstanding_in, pausable_commits,
-  pausable_first_moderator, pausable_removals, pause_commits, picture_at, post_clip, progress_of,
-  publish, refusal, removals_of, remove, removed_from, send_try, sound_at, steps_of, time_at,
-  trail_of, whole_queue, with_key, with_server, withdraw,
+  pause_commits, picture_at, post_clip, progress_of, publish, refusal, removals_of, remove,
+  removed_from, send_try, sound_at, steps_of, time_at, trail_of, whole_queue, with_database,
+  with_key, with_server, withdraw,
 }
 
 with scenarios
@@ -106,7 +106,7 @@ test "an empty, backward or unknown segment is refused" {
 test "a retry publishes a clip once, and whole" {
   set_time_limit(5m)
   with_server(() => {
-    ann = add_account("ann").with_header("idempotency-key", "k")
+    ann = with_key(add_account("ann"))
     (sound, picture) = ([original(10), original(20)], [original(30)])
     _ = simulate(() => post_clip(ann, sound, picture))
     shown = anonymous().get("/clips/{post_clip(ann, sound, picture).int_at("id")}")
@@ -139,7 +139,7 @@ fn post_clip_of_size(creator: TestClient, row_count: Int) -> Reply {
 }
 
 test "large clips may use all of an hour's allowance, and ordinary ones don't need it" {
-  test_db.run(main, database.Migrations.steps, inserts: [nearly_spent_allowance], () => {
+  with_database([nearly_spent_allowance], () => {
     expect refusal(post_clip_of_size(admin(), 403)) == "429 too_many_large_clips"
 
     // A retry isn't counted again.
@@ -240,7 +240,7 @@ const runs_at_odds_with_segments: Sql = """
 
 test "a trail that doesn't lead to its origin isn't shown" {
   sim.allow_panics(1)
-  test_db.run(main, database.Migrations.steps, inserts: [runs_at_odds_with_segments], () => {
+  with_database([runs_at_odds_with_segments], () => {
     expect trail_of(2, :sound, 0).status() == 500
   })
 }
@@ -289,7 +289,7 @@ const clip_with_a_gap: Sql = """
 
 test "credits that don't add up to the clip's length aren't shown" {
   sim.allow_panics(2)
-  test_db.run(main, database.Migrations.steps, inserts: [clip_with_a_gap], () => {
+  with_database([clip_with_a_gap], () => {
     for id in [1, 2] {
       expect anonymous().get("/clips/{id}/credits").status() == 500
     }
@@ -569,12 +569,12 @@ test "a clip that races a withdrawal is refused, or is on the moderators' first 
 }
 
 test "a withdrawal waits for a clip that has been cleared, but is slow to commit" {
-  test_db.run(main, database.Migrations.steps, inserts: [pausable_commits], () => {
+  with_database([pausable_commits], () => {
     (ann, bo) = (add_account("ann"), add_account("bo"))
     song = publish(ann, [original(100)])
     remix = [excerpt(song, 0, 100)]
     (_, published, listed) = tasks.all(
-      () => pause_commits(2s),
+      () => pause_commits(account_id: 3, time: 2s),
       () => {
         wait(500ms)
         post_clip(bo, remix, remix)
@@ -593,12 +593,12 @@ fn published_at(clip_id: Int) -> Moment {
 }
 
 test "a withdrawal is dated when it takes effect, and not when it began to wait" {
-  test_db.run(main, database.Migrations.steps, inserts: [pausable_commits], () => {
+  with_database([pausable_commits], () => {
     ann = add_account("ann")
     song = publish(ann, [original(100)])
     start = Clock.now()
     (_, _, receipt) = tasks.all(
-      () => pause_commits(2s),
+      () => pause_commits(account_id: 2, time: 2s),
       () => {
         wait(500ms)
         publish(ann, [excerpt(song, 0, 100)])
@@ -864,10 +864,7 @@ test "a removal is refused whole, for the first reason that any of its spans giv
       ([sound_at(20, 80)], "409 already_removed spans[0]"),
     ]
 
-    for (spans, reason) in cases {
-      reply = remove(admin(), remix, spans)
-      expect "{refusal(reply)} {reply.text_at("field")}" == reason
-    }
+    for (spans, reason) in cases { expect outcome_of(remove(admin(), remix, spans)) == reason }
 
     expect removed_from(remix) == [sound_at(30, 40)]
   })
@@ -1232,13 +1229,13 @@ test "a withdrawal doesn't queue behind 100 removals, which use up none of the h
 }
 
 test "a withdrawal doesn't wait for a clip's last removal, and keeps the clip in the queue" {
-  test_db.run(main, database.Migrations.steps, inserts: [pausable_removals], () => {
+  with_database([pausable_commits], () => {
     ann = add_account("ann")
     song = publish(ann, [original(100)])
     _ = withdraw(ann, song, :sound, 0, 50)
     start = Clock.now()
     (_, removal, receipt) = tasks.all(
-      () => pause_commits(2s),
+      () => pause_commits(account_id: 1, time: 2s),
       () => {
         wait(500ms)
         remove(admin(), song, [sound_at(0, 50)])
@@ -1304,7 +1301,7 @@ fn send_load(moderator: TestClient, load: Load, index: Int) -> Reply {
 // Ny's removals wait for a clip that Max may be slow with, as they have to. That's all that does.
 test "whatever one moderator has on its way, the others are answered" (seed: FewSeeds) {
   set_time_limit(5m)
-  test_db.run(main, database.Migrations.steps, inserts: [pausable_first_moderator], () => {
+  with_database([pausable_commits], () => {
     (max, mo) = (add_account("max", :moderator), add_account("mo", :moderator))
     ny = add_account("ny", :moderator)
     for _ in 0..9 {
@@ -1316,7 +1313,7 @@ test "whatever one moderator has on its way, the others are answered" (seed: Few
     kinds = Load.all.filter(load => (1 + seed % 15) & (1 << Int(load)) != 0)
     loads = List.filled_by(8 + rng.below(100), _ => kinds[rng.below(kinds.size)])
     _ = tasks.all(
-      () => pause_commits(2500ms),
+      () => pause_commits(account_id: 2, time: 2500ms),
       () => {
         wait(100ms)
         tasks.map_index(loads.size, index => send_load(max, loads[index], index))
@@ -1397,7 +1394,7 @@ test "a moderator sends cuts that were made on whole frames" {
     long = picture_at(2000, 4034)
     expect refusal(remove(mo, d, [long])) == "422 not_withdrawn"
     for slack in [0, 23] {
-      expect refusal(cut(mo, d, [long], slack)) == "422 not_withdrawn"
+      expect refusal(remove(mo, d, [long], slack_ms: slack)) == "422 not_withdrawn"
     }
 
     for slack in ["-1", "101", "1.5", `"40"`, "null"] {
@@ -1406,29 +1403,30 @@ test "a moderator sends cuts that were made on whole frames" {
     }
 
     // Those that are refused change nothing.
-    expect refusal(cut(mo, d, [picture_at(4500, 4600)], 100)) == "422 not_withdrawn"
-    expect refusal(cut(mo, d, [picture_at(2000, 5067)], 100)) == "422 not_withdrawn"
-    expect outcome_of(cut(mo, d, [long, picture_at(4500, 4600)], 100))
+    expect refusal(remove(mo, d, [picture_at(4500, 4600)], slack_ms: 100)) == "422 not_withdrawn"
+    expect refusal(remove(mo, d, [picture_at(2000, 5067)], slack_ms: 100)) == "422 not_withdrawn"
+    expect outcome_of(remove(mo, d, [long, picture_at(4500, 4600)], slack_ms: 100))
       == "422 not_withdrawn spans[1]"
-    expect refusal(cut(mo, d, [picture_at(5000, 6001)], 100)) == "422 past_end"
-    expect cut(mo, d, [long, picture_at(4033, 4100)], 100).status() == 400
+    expect refusal(remove(mo, d, [picture_at(5000, 6001)], slack_ms: 100)) == "422 past_end"
+    expect remove(mo, d, [long, picture_at(4033, 4100)], slack_ms: 100).status() == 400
     expect outstanding_in(d) == at_first and removed_from(d).is_empty()
 
     // A retry gets the first reply, and a repeat with no key is refused.
-    (first, again) = (cut(with_key(mo), d, [long], 24), cut(with_key(mo), d, [long], 24))
+    (first, again) =
+      (remove(with_key(mo), d, [long], slack_ms: 24), remove(with_key(mo), d, [long], slack_ms: 24))
     expect first.status() == 201 and again.status() == 201 and again.body == first.body
     expect outstanding_in(d) == [picture_at(5010, 5040)]
     expect whole_queue() == [(s, w1, 0, 2030), (d, w2, 0, 30)]
     expect progress_of(w1) == [2, 4000, 1, 2000]
-    expect refusal(cut(mo, d, [long], 24)) == "409 already_removed"
+    expect refusal(remove(mo, d, [long], slack_ms: 24)) == "409 already_removed"
 
     // This one is all edge.
-    expect cut(mo, d, [picture_at(5000, 5067)], 40).status() == 201
+    expect remove(mo, d, [picture_at(5000, 5067)], slack_ms: 40).status() == 201
     expect whole_queue() == [(s, w1, 0, 2030)] and removed_from(d) == at_first
-    expect refusal(cut(mo, d, [picture_at(5000, 5067)], 40)) == "409 already_removed"
+    expect refusal(remove(mo, d, [picture_at(5000, 5067)], slack_ms: 40)) == "409 already_removed"
 
     // Slack takes nothing from outside the span.
-    expect cut(mo, s, [picture_at(3010, 4990)], 40).status() == 201
+    expect remove(mo, s, [picture_at(3010, 4990)], slack_ms: 40).status() == 201
     expect outstanding_in(s)
       == [picture_at(3000, 3010), picture_at(4990, 5000), picture_at(6000, 6030)]
   })
@@ -1455,12 +1453,15 @@ test "a cut is refused for the first reason that any span gives, and names the f
       ([sound_at(15, 36)], "409 already_removed spans[0]"),
     ]
 
-    for (spans, reason) in cases { expect outcome_of(cut(admin(), remix, spans, 5)) == reason }
+    for (spans, reason) in cases {
+      expect outcome_of(remove(admin(), remix, spans, slack_ms: 5)) == reason
+    }
+
     expect removed_from(remix) == [sound_at(30, 40), sound_at(60, 61)]
 
     // Each of these is a millisecond from being refused.
     spans = [sound_at(15, 35), sound_at(35, 55), sound_at(55, 65), sound_at(79, 89), fine]
-    expect cut(admin(), remix, spans, 5).status() == 201
+    expect remove(admin(), remix, spans, slack_ms: 5).status() == 201
     expect outstanding_in(remix) == [sound_at(65, 79)]
   })
 }
@@ -1474,7 +1475,7 @@ test "a cut removes only what was outstanding, so an edge that's withdrawn later
     }
 
     earlier = remove(admin(), song, [sound_at(350, 360)]).int_at("id")
-    id = cut(admin(), song, [sound_at(100, 300), sound_at(300, 450)], 100).int_at("id")
+    id = remove(admin(), song, [sound_at(100, 300), sound_at(300, 450)], slack_ms: 100).int_at("id")
     expect removals_of(song).map(removed => (removed.span.value, removed.removal_id)) == [
       (sound_at(100, 110), id),
       (sound_at(120, 130), id),
@@ -1498,14 +1499,15 @@ test "of cuts that are sent at once, none is accepted whose middle another has t
 
     // Each of these has an edge in the other's middle, though their middles don't meet.
     rivals = [sound_at(15, 53), sound_at(47, 85)]
-    outcomes = tasks.map(rivals, span => outcome_of(cut(admin(), remix, [span], 5)))
+    outcomes = tasks.map(rivals, span => outcome_of(remove(admin(), remix, [span], slack_ms: 5)))
     expect outcomes.sorted() == ["201", "409 already_removed spans[0]"]
     expect removed_from(remix)
       == [if outcomes[0] == "201" { sound_at(20, 53) } else { sound_at(47, 80) }]
 
     // These share only their edges, which go to one of them.
     neighbors = [picture_at(15, 52), picture_at(47, 85)]
-    expect tasks.map(neighbors, span => cut(admin(), remix, [span], 5).status()) == [201, 201]
+    expect tasks.map(neighbors, span => remove(admin(), remix, [span], slack_ms: 5).status())
+      == [201, 201]
     expect time_on(:picture, removed_from(remix)) == 60 and progress_of(2) == [2, 90, 1, 30]
   })
 }
@@ -1922,7 +1924,7 @@ fn Model.try_cutting(edit self, edit rng: random.Rng, id: Int) {
   rng.shuffle(edit spans)
   spans.truncate(1 + rng.below(3))
   slack = rng.below(4)
-  outcome = outcome_of(cut(admin(), id, spans, slack))
+  outcome = outcome_of(remove(admin(), id, spans, slack_ms: slack))
   expect outcome == @verdict(id, spans, slack)
   if outcome != "201" { return }
 

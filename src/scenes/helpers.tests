@@ -23,7 +23,12 @@ pub fn test_keys() -> FakeKeys {
   FakeKeys.with_keys([("DATABASE_URL", "".bytes), ("ADMIN_TOKEN", admin_token.bytes)])
 }
 
-pub fn with_server(scene: fn()) { test_db.run(main.main, database.Migrations.steps, scene) }
+pub fn with_server(scene: fn()) { with_database([], scene) }
+
+// These statements are run on the migrated database, before the server starts.
+pub fn with_database(inserts: [Sql], scene: fn()) {
+  test_db.run(main.main, database.Migrations.steps, inserts: inserts, scene)
+}
 
 // ## Callers
 
@@ -33,6 +38,7 @@ fn with_token(name: Str, token: Str) -> TestClient {
 
 pub fn admin() -> TestClient { with_token("admin", admin_token) }
 
+// The admin's id is 1, so a scene's accounts have 2, 3 and so on.
 pub fn add_account(name: Str, role: Role = :creator) -> TestClient {
   body = json.object().text("name", name).text("role", role.name).finish()
   id = admin().post("/accounts", body).int_at("id")
@@ -167,13 +173,15 @@ pub fn picture_at(start_ms: Int, end_ms: Int) -> TrackSpan {
   TrackSpan { track: :picture, start_ms, end_ms }
 }
 
-pub fn remove(moderator: TestClient, clip_id: Int, spans: [TrackSpan]) -> Reply {
-  moderator.post("/clips/{clip_id}/removals", json.object().put("spans", spans).finish())
-}
-
-pub fn cut(moderator: TestClient, clip_id: Int, spans: [TrackSpan], slack_ms: Int) -> Reply {
-  body = json.object().put("spans", spans).put("slack_ms", slack_ms).finish()
-  moderator.post("/clips/{clip_id}/removals", body)
+pub fn remove(
+  moderator: TestClient,
+  clip_id: Int,
+  spans: [TrackSpan],
+  slack_ms: Int? = none,
+) -> Reply {
+  var body = json.object().put("spans", spans)
+  if slack_ms is some(slack) { body = body.put("slack_ms", slack) }
+  moderator.post("/clips/{clip_id}/removals", body.finish())
 }
 
 pub data RemovedSpan is json.Json {
@@ -262,28 +270,17 @@ pub fn hold_lock(taking: sql.Statement, time: Duration) {
   }
 }
 
-// With this, a new clip's commit waits while the test holds lock 99.
+// With this, the commit of a clip or a removal waits for the lock that has its account's id.
 pub const pausable_commits: Sql = """
   create function pause() returns trigger language plpgsql as
-    'begin perform pg_advisory_xact_lock(99); return null; end';
+    'begin perform pg_advisory_xact_lock((to_jsonb(new) ->> tg_argv[0])::bigint); return null; end';
   create constraint trigger pause after insert on clip deferrable initially deferred
-    for each row execute function pause()
-  """
-
-// With this, a removal's commit waits while the test holds lock 99.
-pub const pausable_removals: Sql = """
-  create function pause() returns trigger language plpgsql as
-    'begin perform pg_advisory_xact_lock(99); return null; end';
+    for each row execute function pause('creator_id');
   create constraint trigger pause after insert on removal deferrable initially deferred
-    for each row execute function pause()
+    for each row execute function pause('moderator_id')
   """
 
-// With this, the commit of a removal by account 2 waits while the test holds lock 99.
-pub const pausable_first_moderator: Sql = """
-  create function pause() returns trigger language plpgsql as
-    'begin perform pg_advisory_xact_lock(99); return null; end';
-  create constraint trigger pause after insert on removal deferrable initially deferred
-    for each row when (new.moderator_id = 2) execute function pause()
-  """
-
-pub fn pause_commits(time: Duration) { hold_lock("select pg_advisory_xact_lock(99)", time) }
+// Holds up one account's clips and removals. The scene has to have `pausable_commits`.
+pub fn pause_commits(account_id: Int, time: Duration) {
+  hold_lock("select pg_advisory_xact_lock({account_id})", time)
+}
