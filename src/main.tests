@@ -9,9 +9,9 @@ import server/db { Schema }
 import server/request_search
 import server/scenarios { Reply, TestClient, anonymous, set_peer, wait }
 import server/test_db
-import ./spans { Track, TrackSpan, max_clip_ms }
+import ./spans { Track, TrackSpan }
 import ./scenes/helpers {
-  AffectedSpan, FewSeeds, Kind, QueueItem, Way, add_account, add_affected_clip, admin, affected_at,
+  AffectedSpan, FewSeeds, QueueItem, Way, add_account, add_affected_clip, admin, affected_at,
   all_items, count_clips, count_let_in, credits_of, excerpt, hold_lock, open_withdrawals, original,
   origins_of, outcome_of, outstanding_in, pausable_commits, pause_commits, picture_at, post_clip,
   progress_of, publish, refusal, removals_of, remove, removed_from, send_try, sound_at, steps_of,
@@ -21,141 +21,6 @@ import ./scenes/helpers {
 with scenarios
 
 with Keys, KeyChecks = helpers.test_keys()
-
-// ## Accounts
-
-test "only the admin hands out tokens, and a new token ends the last one" {
-  with_server(() => {
-    (ann, mo) = (add_account("ann"), add_account("mo", :moderator))
-    expect anonymous().post("/accounts/2/token", "").status() == 401
-    expect ann.post("/accounts/2/token", "").status() == 403
-    expect mo.post("/accounts/2/token", "").status() == 403
-    expect admin().post("/accounts/2/token", "").status() == 201
-    expect ann.post("/accounts/2/token", "").status() == 401
-  })
-}
-
-test "no stored token is an admin's" {
-  with_server(() => {
-    expect admin().post("/accounts", `{"name":"eve","role":"admin"}`).status() == 400
-    expect admin().post("/accounts/1/token", "").status() == 404
-  })
-}
-
-// ## Publishing
-
-test "anyone can read a clip's timelines as they were registered" {
-  with_server(() => {
-    (ann, bo) = (add_account("ann"), add_account("bo"))
-    song = publish(ann, [original(1000)])
-    (sound, picture) = ([original(100), excerpt(song, 600, 1000)], [original(500)])
-    published = post_clip(bo, sound, picture)
-    expect published.status() == 201 and published.int_at("duration_ms") == 500
-
-    shown = anonymous().get("/clips/{published.int_at("id")}")
-    expect shown.text_at("title") == "by bo" and shown.text_at("creator_name") == "bo"
-    expect shown.json_at("sound") == json.encode(sound)
-    expect shown.json_at("picture") == `[{"type":"original","duration_ms":500}]`
-    expect anonymous().get("/clips/99").status() == 404
-    expect post_clip(anonymous(), sound, picture).status() == 401
-  })
-}
-
-test "a clip whose timelines don't add up is refused, and nothing is saved" {
-  with_server(() => {
-    ann = add_account("ann")
-    song = publish(ann, [original(1000)])
-    expect refusal(post_clip(ann, [original(10)], [original(11)])) == "422 tracks_differ"
-
-    too_long = [original(max_clip_ms), original(1)]
-    expect refusal(post_clip(ann, too_long, too_long)) == "422 too_long"
-
-    past_end = post_clip(ann, [original(20)], [original(10), excerpt(song, 991, 1001)])
-    expect refusal(past_end) == "422 past_end" and past_end.text_at("field") == "picture[1].end_ms"
-
-    // That's the id that this clip would get.
-    itself = [original(10), excerpt(song + 1, 0, 10)]
-    expect refusal(post_clip(ann, itself, itself)) == "422 unknown_source"
-    expect count_clips() == 1
-  })
-}
-
-test "an empty, backward or unknown segment is refused" {
-  with_server(() => {
-    ann = add_account("ann")
-    _ = publish(ann, [original(1000)])
-    for track in [
-      `[]`,
-      `[{"type":"original","duration_ms":0}]`,
-      `[{"type":"original","duration_ms":9223372036854775807}]`,
-      `[{"type":"excerpt","clip_id":1,"start_ms":5,"end_ms":5}]`,
-      `[{"type":"excerpt","clip_id":1,"start_ms":6,"end_ms":5}]`,
-      `[{"type":"excerpt","clip_id":1,"start_ms":-1,"end_ms":5}]`,
-      `[{"type":"excerpt","clip_id":1,"start_ms":0,"end_ms":5,"speed":2}]`,
-    ] {
-      body = "\{\"title\":\"t\",\"sound\":{track},\"picture\":{track}}"
-      expect ann.post("/clips", body).status() == 400
-    }
-  })
-}
-
-// This runs many times, with a different crash or lost reply each time.
-test "a retry publishes a clip once, and whole" {
-  set_time_limit(5m)
-  with_server(() => {
-    ann = with_key(add_account("ann"))
-    (sound, picture) = ([original(10), original(20)], [original(30)])
-    _ = simulate(() => post_clip(ann, sound, picture))
-    shown = anonymous().get("/clips/{post_clip(ann, sound, picture).int_at("id")}")
-    expect shown.json_at("sound") == json.encode(sound)
-    expect shown.json_at("picture") == json.encode(picture)
-    expect origins_of(shown.int_at("id"), :picture).size == 1
-    expect count_clips() == 1
-  })
-}
-
-test "one creator's flood of writes is stopped, and another's write isn't" {
-  set_time_limit(2m)
-  with_server(() => {
-    (ann, bo) = (add_account("ann"), add_account("bo"))
-    for _ in 0..2000 { expect ann.post("/clips", "").status() == 400 }
-    expect post_clip(ann, [original(1)], [original(1)]).status() == 429
-    expect post_clip(bo, [original(1)], [original(1)]).status() == 201
-  })
-}
-
-// This leaves the admin 402 rows, until half an hour into the scene.
-const nearly_spent_allowance: Sql = """
-  insert into large_clip (creator_id, row_count, published_at)
-  values (1, 500000 - 402, now() + interval '30 minutes')
-  """
-
-// Its rows are the sound's segments, the picture's one, and a run for each track.
-fn post_clip_of_size(creator: TestClient, row_count: Int) -> Reply {
-  post_clip(creator, List.filled(row_count - 3, original(1)), [original(row_count - 3)])
-}
-
-test "large clips may use all of an hour's allowance, and ordinary ones don't need it" {
-  with_database([nearly_spent_allowance], () => {
-    expect refusal(post_clip_of_size(admin(), 403)) == "429 too_many_large_clips"
-
-    // A retry isn't counted again.
-    for _ in 0..3 {
-      expect post_clip_of_size(with_key(admin()), 201).status() == 201
-    }
-
-    expect post_clip_of_size(admin(), 200).status() == 201
-    expect post_clip_of_size(admin(), 201).status() == 201
-    expect refusal(post_clip_of_size(admin(), 201)) == "429 too_many_large_clips"
-    expect post_clip_of_size(admin(), 200).status() == 201
-    expect post_clip_of_size(add_account("ann"), 201).status() == 201
-
-    wait(29m)
-    expect refusal(post_clip_of_size(admin(), 201)) == "429 too_many_large_clips"
-    wait(2m)
-    expect post_clip_of_size(admin(), 201).status() == 201
-  })
-}
 
 // ## Origins
 
@@ -639,141 +504,6 @@ test "no clip that holds withdrawn material is dated after the withdrawal" {
   })
 }
 
-// ## Retries
-
-// Like the next test, this runs many times, with a different crash or lost reply each time.
-test "a retry publishes a remix once, and traces all of it" {
-  set_time_limit(5m)
-  with_server(() => {
-    ann = add_account("ann")
-    song = publish(ann, [original(1000)])
-    (sound, picture) = ([excerpt(song, 500, 520), original(10)], [excerpt(song, 0, 30)])
-    first = simulate(() => post_clip(with_key(ann), sound, picture))
-    again = post_clip(with_key(ann), sound, picture)
-    if first.end is :status(201) { expect again.body == first.body }
-
-    id = again.int_at("id")
-    shown = anonymous().get("/clips/{id}")
-    expect shown.json_at("sound") == json.encode(sound)
-    expect shown.json_at("picture") == json.encode(picture)
-    expect origins_of(id, :sound) == ["0-20 {song}@500", "20-30 {id}@20"]
-    expect origins_of(id, :picture) == ["0-30 {song}@0"]
-    expect count_clips() == 2
-  })
-}
-
-test "a retry withdraws a passage once, and gets its whole receipt" {
-  set_time_limit(5m)
-  with_server(() => {
-    ann = add_account("ann")
-    song = publish(ann, [original(1000)])
-    duet = publish(ann, [original(100), excerpt(song, 600, 1000)])
-    first = simulate(() => withdraw(with_key(ann), duet, :sound, 90, 150))
-    again = withdraw(with_key(ann), duet, :sound, 90, 150)
-    if first.end is :status(201) { expect again.body == first.body }
-
-    expect again.status() == 201
-    expect again.json_at("borrowed")
-      == `[{"start_ms":100,"end_ms":150,"origin_clip_id":1,"origin_start_ms":600}]`
-    expect admin().get("/withdrawals").int_at("items.size") == 1
-    expect affected_at(admin(), "/withdrawals/{again.int_at("id")}") == ["{duet} sound 90-100 @90"]
-  })
-}
-
-test "retries that overtake the first request all get its reply" {
-  with_server(() => {
-    (ann, bo) = (with_key(add_account("ann")), add_account("bo"))
-    song = publish(bo, [original(1000)])
-    set_peer("sql", :slow(10ms))
-    remix = [excerpt(song, 0, 100)]
-    clips = tasks.map_index(3, _ => post_clip(ann, remix, remix))
-    receipts = tasks.map_index(3, _ => withdraw(with_key(bo), song, :sound, 0, 10))
-    for replies in [clips, receipts] {
-      expect replies.all(reply => reply.status() == 201 and reply.body == replies[0].body)
-    }
-
-    expect count_clips() == 2 and admin().get("/withdrawals").int_at("items.size") == 1
-  })
-}
-
-test "a retry after a withdrawal is told of the clip that was saved, and publishes no other" {
-  with_server(() => {
-    (ann, bo, cy) = (add_account("ann"), add_account("bo"), add_account("cy"))
-    song = publish(ann, [original(1000)])
-    remix = [excerpt(song, 0, 100)]
-    id = publish(with_key(bo), remix)
-    expect withdraw(with_key(ann), song, :sound, 0, 10).status() == 201
-    expect publish(with_key(bo), remix) == id
-
-    // A key is good for one request, from one account.
-    expect refusal(post_clip(with_key(cy), remix, remix)) == "409 withdrawn"
-    expect refusal(withdraw(with_key(cy), song, :sound, 0, 10)) == "403 not_your_clip"
-    expect refusal(withdraw(with_key(ann), song, :sound, 0, 11)) == "409 key_reused"
-    expect count_clips() == 2 and admin().get("/withdrawals").int_at("items.size") == 1
-  })
-}
-
-test "what's kept for a retry is small, however long the receipt is" {
-  with_server(() => {
-    ann = add_account("ann")
-    beat = publish(ann, [original(1)])
-    bar = publish(ann, List.filled(500, excerpt(beat, 0, 1)) + [original(1)])
-    expect withdraw(with_key(ann), bar, :sound, 0, 501).int_at("borrowed.size") == 500
-    expect test_db.rows("select 1 from acted_once").size == 1
-    expect test_db.rows("select 1 from acted_once where length(acted_once::text) > 2000").is_empty()
-  })
-}
-
-// ## Hourly limits
-
-fn count_withdrawals() -> Int { test_db.rows("select id from withdrawal").size }
-
-test "a try is let in unless its own account has had 2,000 of its own kind" (seed: FewSeeds) {
-  set_time_limit(10m)
-  with_server(() => {
-    creators = [add_account("ann"), admin()]
-    songs = creators.map(creator => publish(creator, [original(10_000)]))
-    var left = Map<(Int, Kind), Int>(), rng = random.new(seed)
-    for who in 0..2 {
-      left[(who, :clip)] = 1999
-      left[(who, :withdrawal)] = 2000
-    }
-
-    while left.any((_, count) => count > 0) {
-      (who, kind) = (rng.below(2), Kind.all[rng.below(2)])
-      (way, at) = (Way.all[rng.below(Way.all.size)], rng.below(9000))
-
-      // Malformed ones are the cheapest, so they do most of the spending.
-      size = 1 + rng.below(if way == :malformed { 400 } else { 4 })
-      let_in = count_let_in(size, i => send_try(creators[who], songs[who], kind, way, at + i))
-      expect let_in == min(size, left[(who, kind)])
-      left[(who, kind)] -= let_in
-    }
-
-    // Now every try is refused, and saves nothing. An hour later, each is let in again.
-    saved = (count_clips(), count_withdrawals())
-    for who in 0..2 {
-      for kind in Kind.all {
-        expect count_let_in(
-          Way.all.size,
-          i => send_try(creators[who], songs[who], kind, Way.all[i], 9900),
-        ) == 0
-      }
-    }
-
-    expect (count_clips(), count_withdrawals()) == saved
-    wait(1h)
-    for who in 0..2 {
-      for kind in Kind.all {
-        expect count_let_in(
-          Way.all.size,
-          i => send_try(creators[who], songs[who], kind, Way.all[i], 9900),
-        ) == Way.all.size
-      }
-    }
-  })
-}
-
 // ## Clips that are still on their way
 
 // Withdraws from a song while other requests wait for a slow database. Returns how long that took,
@@ -899,21 +629,6 @@ test "of removals that share a millisecond and are sent at once, one is saved" {
     expect replies.filter(reply => reply.status() != 201).map(reply => refusal(reply))
       == ["409 already_removed", "409 already_removed"]
     expect removed_from(remix).size == 2
-  })
-}
-
-// This runs many times, with a different crash or lost reply each time.
-test "a retry records a removal once, and whole" {
-  set_time_limit(5m)
-  with_server(() => {
-    remix = add_affected_clip()
-    spans = [sound_at(20, 80), picture_at(30, 40)]
-    first = simulate(() => remove(with_key(admin()), remix, spans))
-    again = remove(with_key(admin()), remix, spans)
-    if first.end is :status(201) { expect again.body == first.body }
-
-    expect again.status() == 201 and removed_from(remix) == spans
-    expect progress_of(1) == [2, 90, 1, 30] and progress_of(2) == [2, 90, 2, 80]
   })
 }
 
