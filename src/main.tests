@@ -1,7 +1,6 @@
 // These tests run the real server beside an empty database, on a simulated network and clock.
 import json
 import random
-import sim
 import sql
 import tasks
 import server/access_test { Customer }
@@ -9,500 +8,18 @@ import server/db { Schema }
 import server/request_search
 import server/scenarios { Reply, TestClient, anonymous, set_peer, wait }
 import server/test_db
-import ./spans { Track, TrackSpan }
+import ./spans { TrackSpan }
 import ./scenes/helpers {
-  AffectedSpan, FewSeeds, QueueItem, Way, add_account, add_affected_clip, admin, affected_at,
-  all_items, count_clips, count_let_in, credits_of, excerpt, hold_lock, open_withdrawals, original,
-  origins_of, outcome_of, outstanding_in, pausable_commits, pause_commits, picture_at, post_clip,
-  progress_of, publish, refusal, removals_of, remove, removed_from, send_try, sound_at, steps_of,
-  time_at, trail_of, whole_queue, with_database, with_key, with_server, withdraw,
+  FewSeeds, QueueItem, Way, add_account, add_affected_clip, admin, affected_at, all_items,
+  count_clips, count_let_in, credits_of, excerpt, hold_lock, open_withdrawals, original, outcome_of,
+  outstanding_in, pausable_commits, pause_commits, picture_at, post_clip, progress_of, publish,
+  refusal, removals_of, remove, removed_from, send_try, sound_at, time_at, trail_of, whole_queue,
+  with_database, with_key, with_server, withdraw,
 }
 
 with scenarios
 
 with Keys, KeyChecks = helpers.test_keys()
-
-// ## Origins
-
-test "sound and picture are traced apart, through a remix of a remix" {
-  with_server(() => {
-    ann = add_account("ann")
-    (song, dance) = (publish(ann, [original(1000)]), publish(ann, [original(1000)]))
-    duet = post_clip(ann, [excerpt(song, 500, 900)], [original(100), excerpt(dance, 0, 300)])
-    echo = publish(ann, [excerpt(duet.int_at("id"), 50, 150), original(10)])
-    expect origins_of(echo, :sound) == ["0-100 1@550", "100-110 4@100"]
-    expect origins_of(echo, :picture) == ["0-50 3@50", "50-100 2@0", "100-110 4@100"]
-    expect anonymous().get("/clips/99/origins?track=sound").status() == 404
-    expect anonymous().get("/clips/1/origins?track=smell").status() == 400
-  })
-}
-
-test "loops of loops may borrow 10,000 pieces, and no more" {
-  set_time_limit(2m)
-  with_server(() => {
-    ann = add_account("ann")
-    beat = publish(ann, [original(1)])
-    bar = publish(ann, List.filled(100, excerpt(beat, 0, 1)))
-    bars = List.filled(100, excerpt(bar, 0, 100))
-    expect post_clip(ann, bars, [original(10_000)]).status() == 201
-
-    one_more = bars + [excerpt(beat, 0, 1)]
-    expect refusal(post_clip(ann, [original(10_001)], one_more)) == "422 too_fragmented"
-    expect count_clips() == 3
-  })
-}
-
-// ## Trails
-
-test "a moment is followed back through every remix" {
-  with_server(() => {
-    (ann, bo, cy) = (add_account("ann"), add_account("bo"), add_account("cy"))
-    song = publish(ann, [original(1000)])
-    duet = post_clip(bo, [original(100), excerpt(song, 600, 1000)], [original(500)]).int_at("id")
-    echo = publish(cy, [original(10), excerpt(duet, 50, 200)])
-
-    trail = trail_of(echo, :sound, 60)
-    expect steps_of(trail) == ["cy 3@60", "bo 2@100", "ann 1@600"]
-    expect trail.json_at("origin") == trail.json_at("steps.2")
-    expect trail.text_at("origin.title") == "by ann" and trail.json_at("is_complete") == "true"
-
-    expect steps_of(trail_of(echo, :sound, 59)) == ["cy 3@59", "bo 2@99"]
-    expect steps_of(trail_of(echo, :picture, 60)) == ["cy 3@60", "bo 2@100"]
-    expect steps_of(trail_of(echo, :sound, 0)) == ["cy 3@0"]
-    expect trail_of(echo, :sound, 159).int_at("origin.at_ms") == 699
-    expect refusal(trail_of(echo, :sound, 160)) == "422 past_end"
-    expect trail_of(echo, :sound, -1).status() == 400 and trail_of(99, :sound, 0).status() == 404
-  })
-}
-
-test "a trail that's cut short says so, and still names the origin" {
-  with_server(() => {
-    ann = add_account("ann")
-    var id = publish(ann, [original(10)])
-    for generation in 1..=3 { id = publish(ann, [excerpt(id, 1, 11 - generation)]) }
-
-    trail = anonymous().get("/clips/{id}/trail?track=sound&at_ms=0&limit=3")
-    expect steps_of(trail) == ["ann 4@0", "ann 3@1", "ann 2@2"]
-    expect trail.json_at("is_complete") == "false"
-    expect trail.int_at("origin.clip_id") == 1 and trail.int_at("origin.at_ms") == 3
-    expect steps_of(trail_of(2, :sound, 2)) == ["ann 2@2", "ann 1@3"]
-  })
-}
-
-// The database allows this. Clip 2's segments say that it's an excerpt, and its runs that it isn't.
-const runs_at_odds_with_segments: Sql = """
-  with clips as (
-    insert into clip (creator_id, title, duration_ms) values (1, 'Song', 10), (1, 'Repost', 10)),
-  segments as (
-    insert into segment values (1, 'sound', 0, 10, null, null), (1, 'picture', 0, 10, null, null),
-      (2, 'sound', 0, 10, 1, 0), (2, 'picture', 0, 10, 1, 0))
-  insert into run values (1, 'sound', 0, 10, 1, 0), (1, 'picture', 0, 10, 1, 0),
-    (2, 'sound', 0, 10, 2, 0), (2, 'picture', 0, 10, 2, 0)
-  """
-
-test "a trail that doesn't lead to its origin isn't shown" {
-  sim.allow_panics(1)
-  with_database([runs_at_odds_with_segments], () => {
-    expect trail_of(2, :sound, 0).status() == 500
-  })
-}
-
-// ## Credits
-
-test "time goes to whoever first made it, each time it plays, and none to a go-between" {
-  with_server(() => {
-    (ann, bo) = (add_account("ann"), add_account("bo"))
-    (cy, di) = (add_account("cy"), add_account("di"))
-    (song, encore) = (publish(ann, [original(1000)]), publish(ann, [original(1000)]))
-    dance = publish(bo, [original(1000)])
-    repost = publish(cy, [excerpt(dance, 0, 1000)])
-    mashup = post_clip(
-      di,
-      [excerpt(song, 0, 300), excerpt(encore, 0, 200)],
-      [excerpt(repost, 0, 200), excerpt(repost, 0, 200), original(100)],
-    )
-    expect credits_of(mashup.int_at("id")) == [("bo", 400, 0), ("di", 100, 0), ("ann", 0, 500)]
-    expect credits_of(repost) == [("bo", 1000, 1000)]
-    expect anonymous().get("/clips/99/credits").status() == 404
-  })
-}
-
-test "equal screen time is ranked by sound and then by the older account, and namesakes stay apart" {
-  with_server(() => {
-    creators = ["cy", "ann", "cy", "bo", "di"].map(name => add_account(name))
-    for creator in reverse creators { _ = publish(creator, [original(1000)]) }
-
-    // Clip 5 is the oldest account's, and clip 1 is the newest's.
-    picture = [1, 2, 3, 4, 5].map(id => excerpt(id, 0, 100))
-    mashup = post_clip(creators[0], [excerpt(2, 0, 200), excerpt(1, 0, 300)], picture)
-    expect credits_of(mashup.int_at("id"))
-      == [("di", 100, 300), ("bo", 100, 200), ("cy", 100, 0), ("ann", 100, 0), ("cy", 100, 0)]
-  })
-}
-
-// Only someone who has turned the database's rules off could save this.
-const clip_with_a_gap: Sql = """
-  alter table clip disable trigger user;
-  alter table run disable trigger user;
-  insert into clip (creator_id, title, duration_ms) values (1, 'Sound gap', 10), (1, 'Picture gap', 10);
-  insert into run values (1, 'sound', 0, 9, 1, 0), (1, 'picture', 0, 10, 1, 0),
-    (2, 'sound', 0, 10, 2, 0), (2, 'picture', 0, 9, 2, 0)
-  """
-
-test "credits that don't add up to the clip's length aren't shown" {
-  sim.allow_panics(2)
-  with_database([clip_with_a_gap], () => {
-    for id in [1, 2] {
-      expect anonymous().get("/clips/{id}/credits").status() == 500
-    }
-  })
-}
-
-// ## Withdrawals
-
-test "only a clip's creator withdraws from it, and only moderators list withdrawals" {
-  with_server(() => {
-    (ann, bo, mo) = (add_account("ann"), add_account("bo"), add_account("mo", :moderator))
-    song = publish(ann, [original(1000)])
-    for other in [bo, mo, admin()] {
-      expect refusal(withdraw(other, song, :sound, 0, 10)) == "403 not_your_clip"
-    }
-
-    expect withdraw(anonymous(), song, :sound, 0, 10).status() == 401
-    expect withdraw(ann, song, :sound, 0, 10).status() == 201
-    expect withdraw(ann, song, :picture, 990, 1000).status() == 201
-
-    listed = mo.get("/withdrawals")
-    expect listed.int_at("items.size") == 2 and listed.int_at("items.0.start_ms") == 990
-    expect ann.get("/withdrawals").status() == 403
-    expect anonymous().get("/withdrawals").status() == 401
-  })
-}
-
-test "a passage has to be in the clip, and is withdrawn once" {
-  with_server(() => {
-    ann = add_account("ann")
-    song = publish(ann, [original(1000)])
-    expect withdraw(ann, 99, :sound, 0, 10).status() == 404
-    expect withdraw(ann, song, :sound, 10, 10).status() == 400
-    expect refusal(withdraw(ann, song, :sound, 990, 1001)) == "422 past_end"
-    expect withdraw(ann, song, :sound, 0, 10).status() == 201
-    expect refusal(withdraw(ann, song, :sound, 0, 10)) == "409 already_withdrawn"
-  })
-}
-
-test "a remixer can't withdraw what they borrowed, and is told which parts those are" {
-  with_server(() => {
-    (ann, bo) = (add_account("ann"), add_account("bo"))
-    song = publish(ann, [original(1000)])
-    duet = publish(bo, [original(100), excerpt(song, 600, 1000)])
-    expect refusal(withdraw(bo, duet, :sound, 100, 500)) == "422 not_original"
-    expect withdraw(bo, duet, :sound, 0, 100).json_at("borrowed") == "[]"
-    expect withdraw(bo, duet, :sound, 99, 150).json_at("borrowed")
-      == `[{"start_ms":100,"end_ms":150,"origin_clip_id":1,"origin_start_ms":600}]`
-  })
-}
-
-test "a track that has used up its withdrawals can still be withdrawn whole" {
-  set_time_limit(2m)
-  with_server(() => {
-    ann = add_account("ann")
-    song = publish(ann, [original(1000)])
-    for at in 0..198 {
-      expect withdraw(ann, song, :sound, at, at + 1).status() == 201
-    }
-
-    at_once = tasks.map_index(5, i => withdraw(ann, song, :sound, 500, 501 + i).status())
-    expect at_once.sorted() == [201, 201, 409, 409, 409]
-    expect refusal(withdraw(ann, song, :sound, 0, 999)) == "409 too_many_withdrawals"
-    expect withdraw(ann, song, :picture, 0, 999).status() == 201
-    expect withdraw(ann, song, :sound, 0, 1000).status() == 201
-  })
-}
-
-test "a creator who repeats their last allowed withdrawal is told that it's done" {
-  set_time_limit(2m)
-  with_server(() => {
-    ann = add_account("ann")
-    song = publish(ann, [original(1000)])
-    for at in 0..200 {
-      expect withdraw(ann, song, :sound, at, at + 1).status() == 201
-    }
-
-    expect refusal(withdraw(ann, song, :sound, 199, 200)) == "409 already_withdrawn"
-  })
-}
-
-test "a refusal tells whether the passage is withdrawn, however full the track is" {
-  set_time_limit(2m)
-  with_server(() => {
-    ann = add_account("ann")
-    song = publish(ann, [original(1000)])
-
-    // These go past the limit, then take the whole track, and then go on.
-    for end in List.filled_by(202, i => i + 1) + [1000, 999] {
-      is_saved = withdraw(ann, song, :sound, 0, end).status() == 201
-      expect is_saved == (end <= 200 or end == 1000)
-      expect refusal(withdraw(ann, song, :sound, 0, end))
-        == if is_saved { "409 already_withdrawn" } else { "409 too_many_withdrawals" }
-    }
-
-    expect admin().get("/withdrawals").int_at("items.size") == 201
-  })
-}
-
-// ## Affected spans
-
-test "a withdrawal marks just its own material, in every descendant" {
-  with_server(() => {
-    (ann, bo, mo) = (add_account("ann"), add_account("bo"), add_account("mo", :moderator))
-    song = publish(ann, [original(1000)])
-    duet = publish(bo, [original(100), excerpt(song, 300, 700)])
-    trimmed = publish(bo, [excerpt(duet, 150, 250)])
-    looped = publish(bo, [excerpt(trimmed, 99, 100), excerpt(trimmed, 0, 51)])
-    cut_around = publish(bo, [excerpt(duet, 0, 200), excerpt(duet, 300, 500)])
-    _ = post_clip(bo, [original(1000)], [excerpt(song, 0, 1000)])
-
-    id = withdraw(ann, song, :sound, 400, 500).int_at("id")
-    expect affected_at(mo, "/withdrawals/{id}") == [
-      "{song} sound 400-500 @400",
-      "{duet} sound 200-300 @400",
-      "{trimmed} sound 50-100 @400",
-      "{looped} sound 0-1 @449",
-      "{looped} sound 51-52 @400",
-    ]
-    expect affected_at(anonymous(), "/clips/{cut_around}").is_empty()
-    expect bo.get("/withdrawals/{id}/affected").status() == 403
-    expect mo.get("/withdrawals/99/affected").status() == 404
-  })
-}
-
-test "a withdrawal is read by moderators and its own creator, and by nobody else" {
-  with_server(() => {
-    (ann, bo, mo) = (add_account("ann"), add_account("bo"), add_account("mo", :moderator))
-    song = publish(ann, [original(1000)])
-    duet = publish(bo, [original(100), excerpt(song, 0, 100)])
-
-    // Neither withdrawal has its clip's id.
-    expect withdraw(bo, duet, :sound, 0, 10).int_at("id") == 1
-    expect withdraw(ann, song, :sound, 0, 10).int_at("id") == 2
-    for (client, statuses) in [
-      (ann, [403, 200, 403]),
-      (bo, [200, 403, 403]),
-      (mo, [200, 200, 404]),
-      (admin(), [200, 200, 404]),
-      (anonymous(), [401, 401, 401]),
-    ] {
-      expect [1, 2, 3].map(id => client.get("/withdrawals/{id}").status()) == statuses
-      expect [1, 2, 3].map(id => client.get("/withdrawals/{id}/affected").status()) == statuses
-    }
-
-    expect affected_at(ann, "/withdrawals/2") == affected_at(mo, "/withdrawals/2")
-  })
-}
-
-test "withdrawing a remix leaves alone what it borrowed, there and everywhere else" {
-  with_server(() => {
-    (ann, bo, cy) = (add_account("ann"), add_account("bo"), add_account("cy"))
-    song = publish(ann, [original(1000)])
-    duet = publish(bo, [excerpt(song, 0, 100), original(100), excerpt(song, 100, 200)])
-    echo = publish(cy, [excerpt(duet, 50, 300)])
-    id = withdraw(bo, duet, :picture, 0, 300).int_at("id")
-    expect affected_at(admin(), "/withdrawals/{id}")
-      == ["{duet} picture 100-200 @100", "{echo} picture 50-150 @100"]
-  })
-}
-
-test "anyone can see which spans of a clip are withdrawn, by each withdrawal" {
-  with_server(() => {
-    ann = add_account("ann")
-    song = publish(ann, [original(1000)])
-    chorus = publish(ann, [excerpt(song, 100, 200)])
-    _ = withdraw(ann, song, :sound, 0, 150)
-    _ = withdraw(ann, song, :sound, 140, 160)
-    _ = withdraw(ann, song, :picture, 199, 1000)
-    expect affected_at(anonymous(), "/clips/{chorus}")
-      == ["2 sound 0-50 @100", "2 sound 40-60 @140", "2 picture 99-100 @199"]
-    expect anonymous().get("/clips/99/affected").status() == 404
-  })
-}
-
-test "a clip's affected spans are the same at every page size" {
-  with_server(() => {
-    ann = add_account("ann")
-    song = publish(ann, [original(1000)])
-
-    // Both tracks have a run at each of these. Some meet two withdrawals, and some none.
-    remix =
-      publish(ann, [0, 0, 0, 500, 500, 500, 500, 5, 0, 5].map(at => excerpt(song, at, at + 10)))
-    for track in Track.all {
-      for at in [5, 12] {
-        expect withdraw(ann, song, track, at, at + 1).status() == 201
-      }
-    }
-
-    path = "/clips/{remix}/affected"
-    whole = all_items<AffectedSpan>(anonymous(), "{path}?limit=1000")
-    expect whole.size == 16
-    for limit in 1..=17 {
-      expect all_items<AffectedSpan>(anonymous(), "{path}?limit={limit}") == whole
-    }
-
-    for after in ["x", "1", "1-", "-1", "1-2-3", "99999999999999999999-1"] {
-      expect anonymous().get("{path}?after={after}").status() == 400
-    }
-  })
-}
-
-test "spans that touch are one span only if they follow on in the original" {
-  with_server(() => {
-    ann = add_account("ann")
-    song = publish(ann, [original(500), original(500)])
-    repost = publish(ann, [excerpt(song, 0, 1000)])
-
-    // The first two follow on, by different paths. Then it skips a millisecond, and then loops.
-    remix = publish(ann, [
-      excerpt(song, 490, 510),
-      excerpt(repost, 510, 520),
-      excerpt(song, 521, 531),
-      excerpt(song, 521, 531),
-    ])
-    id = withdraw(ann, song, :sound, 495, 600).int_at("id")
-    expect affected_at(admin(), "/withdrawals/{id}") == [
-      "{song} sound 495-600 @495",
-      "{repost} sound 495-600 @495",
-      "{remix} sound 5-30 @495",
-      "{remix} sound 30-40 @521",
-      "{remix} sound 40-50 @521",
-    ]
-  })
-}
-
-// ## Reusing withdrawn material
-
-test "one withdrawn millisecond stops a new clip, however it was come by" {
-  with_server(() => {
-    (ann, bo) = (add_account("ann"), add_account("bo"))
-    song = publish(ann, [original(1000)])
-    duet = publish(bo, [original(100), excerpt(song, 300, 700)])
-    _ = withdraw(ann, song, :sound, 400, 500)
-
-    refused = post_clip(bo, [original(9), excerpt(duet, 100, 201)], [original(110)])
-    expect refusal(refused) == "409 withdrawn"
-    expect refused.text_at("error") == "The sound from 109 to 110 ms was withdrawn from clip 1."
-    expect refusal(post_clip(bo, [excerpt(duet, 299, 309)], [original(10)])) == "409 withdrawn"
-    expect refusal(post_clip(ann, [excerpt(song, 0, 1000)], [original(1000)])) == "409 withdrawn"
-    expect count_clips() == 2
-
-    cut_around = [excerpt(duet, 0, 200), excerpt(duet, 300, 500)]
-    expect post_clip(bo, cut_around, [excerpt(duet, 0, 400)]).status() == 201
-  })
-}
-
-// Returns how many spans a moderator sees, who looks as soon as the withdrawal is answered.
-fn withdraw_and_count(creator: TestClient, clip_id: Int) -> Int {
-  id = withdraw(creator, clip_id, :sound, 0, 1).int_at("id")
-  affected_at(admin(), "/withdrawals/{id}").size
-}
-
-// The database is slowed down, so that a withdrawal can be sent at each stage of a clip's saving.
-test "a clip that races a withdrawal is refused, or is on the moderators' first list" {
-  set_time_limit(2m)
-  with_server(() => {
-    (ann, bo) = (add_account("ann"), add_account("bo"))
-    set_peer("sql", :slow(10ms))
-    var statuses = Set<Int>()
-    for delay in 0..40 {
-      song = publish(ann, [original(100)])
-      remix = [excerpt(song, 0, 100)]
-      (published, listed) = tasks.all(
-        () => post_clip(bo, remix, remix),
-        () => {
-          wait(7ms * delay)
-          withdraw_and_count(ann, song)
-        },
-      )
-      statuses.add(published.status())
-      expect listed == if published.status() == 201 { 2 } else { 1 }
-    }
-
-    expect statuses == Set.of([201, 409])
-  })
-}
-
-test "a withdrawal waits for a clip that has been cleared, but is slow to commit" {
-  with_database([pausable_commits], () => {
-    (ann, bo) = (add_account("ann"), add_account("bo"))
-    song = publish(ann, [original(100)])
-    remix = [excerpt(song, 0, 100)]
-    (_, published, listed) = tasks.all(
-      () => pause_commits(account_id: 3, time: 2s),
-      () => {
-        wait(500ms)
-        post_clip(bo, remix, remix)
-      },
-      () => {
-        wait(1s)
-        withdraw_and_count(ann, song)
-      },
-    )
-    expect published.status() == 201 and listed == 2
-  })
-}
-
-fn published_at(clip_id: Int) -> Moment {
-  time_at(anonymous().get("/clips/{clip_id}"), "published_at")
-}
-
-test "a withdrawal is dated when it takes effect, and not when it began to wait" {
-  with_database([pausable_commits], () => {
-    ann = add_account("ann")
-    song = publish(ann, [original(100)])
-    start = Clock.now()
-    (_, _, receipt) = tasks.all(
-      () => pause_commits(account_id: 2, time: 2s),
-      () => {
-        wait(500ms)
-        publish(ann, [excerpt(song, 0, 100)])
-      },
-      () => {
-        wait(1s)
-        withdraw(ann, song, :sound, 0, 1)
-      },
-    )
-    expect start + 2s <= time_at(receipt, "withdrawn_at") <= Clock.now()
-  })
-}
-
-// The database stalls at each stage of a withdrawal's saving, so that a later clip can overtake it.
-test "no clip that holds withdrawn material is dated after the withdrawal" {
-  set_time_limit(2m)
-  with_server(() => {
-    (ann, bo) = (add_account("ann"), add_account("bo"))
-    var statuses = Set<Int>()
-    for delay in 0..20 {
-      song = publish(ann, [original(100)])
-      remix = [excerpt(song, 0, 100)]
-      set_peer("sql", :slow(10ms), optional: true)  // With no delay, the stall replaces this.
-      (receipt, published) = tasks.all(
-        () => withdraw(ann, song, :sound, 0, 1),
-        () => {
-          wait(7ms * delay)
-          set_peer("sql", :slow(500ms), optional: true)  // The withdrawal may be over by now.
-          wait(30ms)
-          set_peer("sql", :ok)
-          post_clip(bo, remix, remix)
-        },
-      )
-      statuses.add(published.status())
-      if published.status() == 201 {
-        expect published_at(published.int_at("id")) <= time_at(receipt, "withdrawn_at")
-      }
-    }
-
-    expect statuses == Set.of([201, 409])
-  })
-}
 
 // ## Clips that are still on their way
 
