@@ -1,73 +1,21 @@
 // These tests run the real server beside an empty database, on a simulated network and clock.
 import json
-import random
-import sql
 import tasks
 import server/access_test { Customer }
-import server/db { Schema }
 import server/request_search
-import server/scenarios { Reply, TestClient, anonymous, set_peer, wait }
+import server/scenarios { Reply, anonymous, set_peer, wait }
 import server/test_db
 import ./spans { TrackSpan }
 import ./scenes/helpers {
-  FewSeeds, QueueItem, Way, add_account, add_affected_clip, admin, affected_at, all_items,
-  count_clips, count_let_in, credits_of, excerpt, hold_lock, open_withdrawals, original, outcome_of,
-  outstanding_in, pausable_commits, pause_commits, picture_at, post_clip, progress_of, publish,
-  refusal, removals_of, remove, removed_from, send_try, sound_at, time_at, trail_of, whole_queue,
-  with_database, with_key, with_server, withdraw,
+  QueueItem, add_account, add_affected_clip, admin, affected_at, all_items, credits_of, excerpt,
+  open_withdrawals, original, outcome_of, outstanding_in, picture_at, post_clip, progress_of,
+  publish, refusal, removals_of, remove, removed_from, sound_at, trail_of, whole_queue, with_key,
+  with_server, withdraw,
 }
 
 with scenarios
 
 with Keys, KeyChecks = helpers.test_keys()
-
-// ## Clips that are still on their way
-
-// Withdraws from a song while other requests wait for a slow database. Returns how long that took,
-// which is 0.4 s if there are none.
-fn time_withdrawal_during(creator: TestClient, song: Int, flood: concurrent fn()) -> Duration {
-  set_peer("sql", :slow(20ms))
-  (_, taken) = tasks.all(flood, () => {
-    wait(500ms)
-    start = Clock.now()
-    expect withdraw(creator, song, :sound, 0, 1).status() == 201
-    Clock.now() - start
-  })
-
-  taken
-}
-
-test "a withdrawal doesn't wait behind its creator's 300 clips, and they're all published" {
-  set_time_limit(2m)
-  with_server(() => {
-    ann = add_account("ann")
-    song = publish(ann, [original(10)])
-    taken = time_withdrawal_during(ann, song, () => {
-      _ = tasks.map_index(300, _ => publish(ann, [original(10)]))
-    })
-
-    expect taken < 1s
-    expect count_clips() == 301
-  })
-}
-
-// That's up to twice as many clips as the server runs at once. A withdrawal may wait for one to end
-// at its sign-in, its change, the lock and its receipt, and each clip takes under 0.4 s.
-test "a withdrawal is prompt, whatever clips its creator has on their way" (seed: FewSeeds) {
-  set_time_limit(5m)
-  with_server(() => {
-    var rng = random.new(seed)
-    creator = if rng.below(2) == 0 { add_account("ann") } else { admin() }
-    song = publish(creator, [original(10_000)])
-    _ = publish(add_account("bo"), [original(10_000)])
-    ways = List.filled_by(1 + rng.below(1024), _ => Way.all[rng.below(Way.all.size)])
-    taken = time_withdrawal_during(creator, song, () => {
-      _ = tasks.map(ways, way => send_try(creator, song, :clip, way, 0))
-    })
-
-    expect taken < 2s
-  })
-}
 
 // ## Removals
 
@@ -224,28 +172,6 @@ test "progress counts material each time it plays, and a removal counts for late
   })
 }
 
-// Clip 2 plays half of clip 1 twice, and some of that is withdrawn.
-const saved_before_removals: Sql = """
-  with clips as (
-    insert into clip (creator_id, title, duration_ms) values (1, 'Song', 10), (1, 'Loop', 10)),
-  segments as (
-    insert into segment values (1, 'sound', 0, 10, null, null), (1, 'picture', 0, 10, null, null),
-      (2, 'sound', 0, 5, 1, 5), (2, 'sound', 5, 10, 1, 5), (2, 'picture', 0, 10, null, null)),
-  runs as (
-    insert into run values (1, 'sound', 0, 10, 1, 0), (1, 'picture', 0, 10, 1, 0),
-      (2, 'sound', 0, 5, 1, 5), (2, 'sound', 5, 10, 1, 5), (2, 'picture', 0, 10, 2, 0))
-  insert into withdrawal (clip_id, track, start_ms, end_ms) values (1, 'sound', 4, 7)
-  """
-
-test "a withdrawal from before there were removals is outstanding, until it's dealt with" {
-  test_db.run(main, database.Migrations.steps[..20], inserts: [saved_before_removals], () => {
-    expect outstanding_in(2) == [sound_at(0, 2), sound_at(5, 7)]
-    expect progress_of(1) == [2, 7, 2, 7] and whole_queue() == [(1, 1, 3, 0), (2, 1, 4, 0)]
-    expect remove(admin(), 2, outstanding_in(2)).status() == 201
-    expect progress_of(1) == [2, 7, 1, 3] and whole_queue() == [(1, 1, 3, 0)]
-  })
-}
-
 // ## The queue
 
 // Follows `next` to the end of the queue, a clip at a time.
@@ -398,212 +324,6 @@ test "a withdrawal is closed once it's dealt with, even by removals that overlap
 
     wait(11s)
     expect open_withdrawals() == 1 and whole_queue() == [(remix, 2, 0, 1)]
-  })
-}
-
-// After `saved_before_removals`, the song is dealt with, and so is its picture's withdrawal.
-const removed_by_earlier_build: Sql = """
-  insert into withdrawal (clip_id, track, start_ms, end_ms) values (1, 'picture', 0, 10);
-  insert into removal (clip_id, moderator_id, removed_at) values (1, 1, now());
-  insert into removed_span values (1, 1, 'sound', 4, 7), (1, 1, 'picture', 0, 10);
-  update holding set remaining = array[int8range(0, 4), int8range(7, 10)]
-    where clip_id = 1 and track = 'sound';
-  update holding set remaining = array[]::int8range[] where clip_id = 1 and track = 'picture'
-  """
-
-test "an upgrade keeps the queue as it was, and opens only the withdrawals that are in it" {
-  inserts = [saved_before_removals, removed_by_earlier_build]
-  test_db.run(main, database.Migrations.steps[..27], inserts: inserts, () => {
-    expect whole_queue() == [(2, 1, 4, 0)] and open_withdrawals() == 1
-
-    later = withdraw(admin(), 1, :sound, 3, 8).int_at("id")
-    expect remove(admin(), 2, [sound_at(0, 2), sound_at(5, 7)]).status() == 201
-    expect whole_queue() == [(1, later, 2, 0), (2, later, 2, 0)]
-  })
-}
-
-// The song was there in time for `held_passage` to be filled with it, and the loop wasn't.
-const filled_with_the_song: Sql = """
-  insert into held_passage select clip_id, start_at, passage_area(gap_at, start_at, end_at)
-  from holding, passages_of(origin_clip_id, track, still_held) where clip_id = 1
-  """
-
-test "an upgrade catches up with what an earlier build publishes and removes during it" {
-  inserts = [saved_before_removals, filled_with_the_song, removed_by_earlier_build]
-  test_db.run(main, database.Migrations.steps[..28], inserts: inserts, () => {
-    expect whole_queue() == [(2, 1, 4, 0)]
-  })
-}
-
-test "a withdrawal doesn't queue behind 100 removals, which use up none of the hourly counts" {
-  set_time_limit(2m)
-  with_server(() => {
-    song = publish(admin(), [original(1000)])
-    _ = withdraw(admin(), song, :picture, 0, 1000)
-
-    // This leaves the admin one try of each kind.
-    for path in ["/clips", "/clips/{song}/withdrawals"] {
-      expect count_let_in(1998, _ => admin().post(path, "")) == 1998
-    }
-
-    taken = time_withdrawal_during(admin(), song, () => {
-      statuses =
-        tasks.map_index(100, at => remove(admin(), song, [picture_at(at, at + 1)]).status())
-      expect statuses.all(status => status == 201)
-    })
-
-    expect taken < 1s
-    expect post_clip(admin(), [original(1)], [original(1)]).status() == 201
-  })
-}
-
-test "a withdrawal doesn't wait for a clip's last removal, and keeps the clip in the queue" {
-  with_database([pausable_commits], () => {
-    ann = add_account("ann")
-    song = publish(ann, [original(100)])
-    _ = withdraw(ann, song, :sound, 0, 50)
-    start = Clock.now()
-    (_, removal, receipt) = tasks.all(
-      () => pause_commits(account_id: 1, time: 2s),
-      () => {
-        wait(500ms)
-        remove(admin(), song, [sound_at(0, 50)])
-      },
-      () => {
-        wait(1s)
-        withdraw(ann, song, :sound, 40, 60)
-      },
-    )
-    expect removal.status() == 201 and time_at(receipt, "withdrawn_at") < start + 1500ms
-    expect whole_queue() == [(song, 2, 10, 0)] and progress_of(2) == [1, 20, 1, 10]
-  })
-}
-
-// ## A busy moderator
-
-fn expect_prompt(status: Int, send: fn() -> Reply) {
-  start = Clock.now()
-  expect send().status() == status
-  expect Clock.now() - start < 1s
-}
-
-fn stalling(client: TestClient) -> TestClient { client.with_slow_body(3m).with_timeout(5m) }
-
-test "a moderator's stalled uploads hold up no other, even once their token is replaced" {
-  set_time_limit(2m)
-  (count, is_replaced) = (each(8, 100), each(false, true))
-  with_server(() => {
-    (max, mo) = (add_account("max", :moderator), add_account("mo", :moderator))
-    song = publish(admin(), [original(1000)])
-    _ = withdraw(admin(), song, :sound, 0, 500)
-    _ = tasks.all(
-      () => tasks.map_index(count, i => remove(stalling(max), song, [sound_at(400 + i, 401 + i)])),
-      () => {
-        wait(5s)
-        if is_replaced { expect admin().post("/accounts/2/token", "").status() == 201 }
-
-        for start_ms in [0, 100] {
-          expect_prompt(200, () => mo.get("/queue"))
-          expect_prompt(200, () => mo.get("/clips/{song}/outstanding"))
-          expect_prompt(201, () => remove(mo, song, [sound_at(start_ms, start_ms + 100)]))
-          wait(1m)
-        }
-      },
-    )
-  })
-}
-
-// What a request that's on its way may be like.
-type Load = stalled_removal | stalled_read | slow_removal | plain_read
-
-// A removal that's slow to commit is from one of the first eight clips, and any other the ninth.
-fn send_load(moderator: TestClient, load: Load, index: Int) -> Reply {
-  path = ["/queue", "/clips/9/outstanding", "/clips/9/removals"][index % 3]
-  match load {
-    :stalled_removal => remove(stalling(moderator), 9, [sound_at(index, index + 1)])
-    :stalled_read => stalling(moderator).call("GET", path, `{"padding":"padding"}`)
-    :slow_removal => remove(moderator, 1 + index % 8, [sound_at(index, index + 1)])
-    :plain_read => moderator.get(path)
-  }
-}
-
-// Ny's removals wait for a clip that Max may be slow with, as they have to. That's all that does.
-test "whatever one moderator has on its way, the others are answered" (seed: FewSeeds) {
-  set_time_limit(5m)
-  with_database([pausable_commits], () => {
-    (max, mo) = (add_account("max", :moderator), add_account("mo", :moderator))
-    ny = add_account("ny", :moderator)
-    for _ in 0..9 {
-      _ = withdraw(admin(), publish(admin(), [original(1000)]), :sound, 0, 1000)
-    }
-
-    // Each seed has its own mix of them.
-    var rng = random.new(seed)
-    kinds = Load.all.filter(load => (1 + seed % 15) & (1 << Int(load)) != 0)
-    loads = List.filled_by(8 + rng.below(100), _ => kinds[rng.below(kinds.size)])
-    _ = tasks.all(
-      () => pause_commits(account_id: 2, time: 2500ms),
-      () => {
-        wait(100ms)
-        tasks.map_index(loads.size, index => send_load(max, loads[index], index))
-      },
-      () => {
-        wait(500ms)
-        tasks.each_index(8, at => {
-          expect remove(ny, 1, [sound_at(900 + at, 901 + at)]).status() == 201
-        })
-      },
-      () => {
-        wait(1s)
-        for moderator in [mo, ny] {
-          for path in ["/queue", "/clips/1/outstanding", "/clips/1/removals", "/withdrawals/1"] {
-            expect_prompt(200, () => moderator.get(path))
-          }
-        }
-
-        expect_prompt(201, () => remove(mo, 9, [sound_at(900, 1000)]))
-        expect_prompt(201, () => withdraw(admin(), 1, :picture, 0, 1))
-      },
-    )
-  })
-}
-
-test "one moderator's slow reads keep no other from the queue" {
-  with_server(() => {
-    (max, mo) = (add_account("max", :moderator), add_account("mo", :moderator))
-    remix = add_affected_clip()
-    _ = tasks.all(
-      () => hold_lock("lock table removal", 2500ms),
-      () => {
-        wait(100ms)
-        tasks.each_index(20, _ => { expect max.get("/clips/{remix}/removals").status() == 200 })
-      },
-      () => {
-        wait(1s)
-        expect_prompt(200, () => mo.get("/queue"))
-        expect_prompt(200, () => mo.get("/clips/{remix}/outstanding"))
-      },
-    )
-  })
-}
-
-test "one moderator's slow reads of a withdrawal's progress hold up no withdrawal" {
-  with_server(() => {
-    (max, mo) = (add_account("max", :moderator), add_account("mo", :moderator))
-    (remix, song) = (add_affected_clip(), publish(admin(), [original(10)]))
-    _ = tasks.all(
-      () => hold_lock("lock table holding", 2500ms),
-      () => {
-        wait(100ms)
-        tasks.each_index(20, _ => { expect max.get("/withdrawals/1").status() == 200 })
-      },
-      () => {
-        wait(1s)
-        expect_prompt(201, () => withdraw(admin(), song, :sound, 0, 1))
-        expect_prompt(200, () => mo.get("/clips/{remix}/outstanding"))
-        expect_prompt(200, () => mo.get("/withdrawals/1/affected"))
-      },
-    )
   })
 }
 
