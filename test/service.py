@@ -7,7 +7,7 @@ import subprocess
 import time
 from concurrent.futures import ThreadPoolExecutor
 
-ADMIN_TOKEN = "the-admin-token-for-scripts"
+ADMIN_TOKEN = "the-admins-token"
 TRACKS = ("sound", "picture")
 
 

@@ -1,4 +1,5 @@
 // Adding accounts, and their tokens.
+import json
 import keys
 import keys
 import server/scenarios { anonymous }
@@ -22,5 +23,14 @@ test "no stored token is an admin's" {
   with_server(() => {
     expect admin().post("/accounts", `{"name":"eve","role":"admin"}`).status() == 400
     expect admin().post("/accounts/1/token", "").status() == 404
+  })
+}
+
+test "a name has 1 to 100 characters, however many bytes those take" {
+  with_server(() => {
+    for (count, status) in [(100, 201), (101, 400), (0, 400)] {
+      body = json.object().text("name", "é".repeat(count)).text("role", "creator").finish()
+      expect admin().post("/accounts", body).status() == status
+    }
   })
 }

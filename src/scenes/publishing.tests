@@ -2,7 +2,7 @@
 import json
 import keys
 import keys
-import server/scenarios { anonymous }
+import server/scenarios { Reply, TestClient, anonymous }
 import ../spans { max_clip_ms }
 import ./helpers {
   add_account, count_clips, excerpt, original, post_clip, publish, refusal, with_server,
@@ -63,5 +63,24 @@ test "an empty, backward or unknown segment is refused" {
       body = "\{\"title\":\"t\",\"sound\":{track},\"picture\":{track}}"
       expect ann.post("/clips", body).status() == 400
     }
+  })
+}
+
+fn post_titled(creator: TestClient, title: Str) -> Reply {
+  both = [original(10)]
+  body = json.object().text("title", title).put("sound", both).put("picture", both).finish()
+  creator.post("/clips", body)
+}
+
+test "a title has 1 to 200 characters, and no NUL" {
+  with_server(() => {
+    (ann, longest) = (add_account("ann"), "é".repeat(200))
+    published = post_titled(ann, longest)
+    expect published.status() == 201
+    expect anonymous().get("/clips/{published.int_at("id")}").text_at("title") == longest
+
+    expect post_titled(ann, "").status() == 400
+    expect post_titled(ann, "é".repeat(201)).status() == 400
+    expect post_titled(ann, "a\0b").status() == 400
   })
 }

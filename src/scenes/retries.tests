@@ -114,6 +114,23 @@ test "a retry after a withdrawal is told of the clip that was saved, and publish
   })
 }
 
+test "a removal's key is good for one slack, from one moderator" {
+  with_server(() => {
+    ann = add_account("ann")
+    (mo, max) = (with_key(add_account("mo", :moderator)), with_key(add_account("max", :moderator)))
+    song = publish(ann, [original(1000)])
+    for at in [0, 100, 200, 300] {
+      expect withdraw(ann, song, :sound, at, at + 100).status() == 201
+    }
+
+    spans = [sound_at(0, 100)]
+    expect remove(mo, song, spans, slack_ms: 10).status() == 201
+    expect refusal(remove(mo, song, spans, slack_ms: 11)) == "409 key_reused"
+    expect refusal(remove(max, song, spans, slack_ms: 10)) == "409 already_removed"
+    expect removed_from(song) == spans
+  })
+}
+
 test "what's kept for a retry is small, however long the receipt is" {
   with_server(() => {
     ann = add_account("ann")

@@ -79,6 +79,29 @@ test "a trail that's cut short says so, and still names the origin" {
   })
 }
 
+test "a trail that just fits its limit is complete, and the limit is 2 to 1,000" {
+  with_server(() => {
+    ann = add_account("ann")
+    s = publish(ann, [original(1000)])
+    b = publish(ann, [excerpt(s, 100, 900)])
+    c = publish(ann, [excerpt(b, 100, 700)])
+    path = "/clips/{c}/trail?track=sound&at_ms=0"
+
+    whole = anonymous().get("{path}&limit=3")
+    expect steps_of(whole) == ["ann {c}@0", "ann {b}@100", "ann {s}@200"]
+    expect whole.json_at("is_complete") == "true"
+
+    short = anonymous().get("{path}&limit=2")
+    expect steps_of(short) == ["ann {c}@0", "ann {b}@100"]
+    expect short.json_at("is_complete") == "false"
+    expect short.int_at("origin.clip_id") == s and short.int_at("origin.at_ms") == 200
+
+    for limit in [1, 1001] {
+      expect anonymous().get("{path}&limit={limit}").status() == 400
+    }
+  })
+}
+
 // The database allows this. Clip 2's segments say that it's an excerpt, and its runs that it isn't.
 const runs_at_odds_with_segments: Sql = """
   with clips as (

@@ -3,11 +3,11 @@ import keys
 import keys
 import random
 import tasks
-import server/scenarios { Reply, TestClient, set_peer, wait }
+import server/scenarios { Reply, TestClient, anonymous, set_peer, wait }
 import ./helpers {
   FewSeeds, Way, add_account, add_affected_clip, admin, count_clips, count_let_in, hold_lock,
-  original, pausable_commits, pause_commits, picture_at, post_clip, progress_of, publish, remove,
-  send_try, sound_at, time_at, whole_queue, with_database, with_server, withdraw,
+  original, outstanding_in, pausable_commits, pause_commits, picture_at, post_clip, progress_of,
+  publish, remove, send_try, sound_at, time_at, whole_queue, with_database, with_server, withdraw,
 }
 
 with scenarios
@@ -134,6 +134,52 @@ test "a moderator's stalled uploads hold up no other, even once their token is r
           expect_prompt(201, () => remove(mo, song, [sound_at(start_ms, start_ms + 100)]))
           wait(1m)
         }
+      },
+    )
+  })
+}
+
+// Returns a song whose sound is withdrawn from 0 to 400, and removed up to `removed_ms`.
+fn add_partly_removed_song(removed_ms: Int) -> Int {
+  ann = add_account("ann")
+  song = publish(ann, [original(1000)])
+  for at in [0, 100, 200, 300] {
+    expect withdraw(ann, song, :sound, at, at + 100).status() == 201
+  }
+
+  expect remove(admin(), song, [sound_at(0, removed_ms)]).status() == 201
+  song
+}
+
+test "stalled removals from callers who aren't moderators hold up no moderator" {
+  with_server(() => {
+    (mo, song) = (add_account("mo", :moderator), add_partly_removed_song(100))
+    others = [add_account("bo"), add_account("cy"), add_account("di"), anonymous()]
+    _ = tasks.all(
+      () => tasks.map_index(8, i => remove(stalling(others[i / 2]), song, [sound_at(300, 400)])),
+      () => {
+        wait(5s)
+        expect_prompt(201, () => remove(mo, song, [sound_at(100, 200)]))
+      },
+    )
+  })
+}
+
+test "a moderator's third removal waits 30 s for their own two, and their reads don't" {
+  with_server(() => {
+    (max, song) = (add_account("max", :moderator), add_partly_removed_song(200))
+    _ = tasks.all(
+      () => tasks.map_index(2, i => remove(stalling(max), song, [sound_at(300 + i, 301 + i)])),
+      () => {
+        wait(5s)
+        start = Clock.now()
+        expect remove(max, song, [sound_at(200, 300)]).status() == 503
+        expect 30s <= Clock.now() - start < 31s
+        expect outstanding_in(song) == [sound_at(200, 400)]
+      },
+      () => {
+        wait(10s)
+        expect_prompt(200, () => max.get("/queue"))
       },
     )
   })

@@ -1,4 +1,5 @@
 // Making a withdrawal, and finding the spans that it reaches.
+import json
 import keys
 import keys
 import tasks
@@ -6,7 +7,7 @@ import server/scenarios { anonymous }
 import ../spans { Track }
 import ./helpers {
   AffectedSpan, add_account, admin, affected_at, all_items, excerpt, original, post_clip, publish,
-  refusal, with_server, withdraw,
+  refusal, remove, sound_at, with_server, withdraw,
 }
 
 with scenarios
@@ -57,6 +58,22 @@ test "a withdrawal is read by moderators and its own creator, and by nobody else
   })
 }
 
+test "withdrawals are listed newest first, and a new one doesn't move the next page" {
+  with_server(() => {
+    (ann, mo) = (add_account("ann"), add_account("mo", :moderator))
+    song = publish(ann, [original(1000)])
+    ids = [0, 100, 200].map(at => withdraw(ann, song, :sound, at, at + 100).int_at("id"))
+    first_page = mo.get("/withdrawals?limit=2")
+    expect first_page.int_at("items.size") == 2
+    expect first_page.int_at("items.0.id") == ids[2] and first_page.int_at("items.1.id") == ids[1]
+
+    expect withdraw(ann, song, :sound, 300, 400).status() == 201
+    last_page = mo.get("/withdrawals?limit=2&after={first_page.text_at("next")}")
+    expect last_page.int_at("items.size") == 1 and last_page.int_at("items.0.id") == ids[0]
+    expect json.parse(last_page.body).at("next").opt_text() is none
+  })
+}
+
 // ## What may be withdrawn
 
 test "a passage has to be in the clip, and is withdrawn once" {
@@ -68,6 +85,16 @@ test "a passage has to be in the clip, and is withdrawn once" {
     expect refusal(withdraw(ann, song, :sound, 990, 1001)) == "422 past_end"
     expect withdraw(ann, song, :sound, 0, 10).status() == 201
     expect refusal(withdraw(ann, song, :sound, 0, 10)) == "409 already_withdrawn"
+  })
+}
+
+test "a withdrawal that ends beyond an hour is malformed, where a removal is only past the end" {
+  with_server(() => {
+    (ann, mo) = (add_account("ann"), add_account("mo", :moderator))
+    song = publish(ann, [original(1000)])
+    expect refusal(withdraw(ann, song, :sound, 0, 3_600_000)) == "422 past_end"
+    expect withdraw(ann, song, :sound, 0, 3_600_001).status() == 400
+    expect refusal(remove(mo, song, [sound_at(0, 3_600_001)])) == "422 past_end"
   })
 }
 
