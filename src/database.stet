@@ -339,9 +339,3 @@ pub fn use_indexes(edit tx: Tx) {
       || set_config('jit', 'off', true)
     """)
 }
-
-// A removed span is on the track of the statement's row `sought`. Two indexes find a clip's removed
-// spans, and each spells the track its own way, so this says it both ways.
-pub const on_sought_track: Sql = """
-  removed_span.track = sought.track and (removed_span.track = 'picture') = (sought.track = 'picture')
-  """

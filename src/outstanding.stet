@@ -1,5 +1,6 @@
 // Lists what's still to be taken down from a clip: its withdrawn material that's in no removal.
 import error
+import sql { Row }
 import server/db { Page, Tx }
 import server/http
 import server/owned
@@ -8,6 +9,7 @@ import ./access { Moderator }
 import ./affected { Numbered }
 import ./clips { Clip }
 import ./database
+import ./removed
 import ./spans { Ms, Track, TrackSpan }
 
 pub fn add_routes(edit router: http.Router<Text>) {
@@ -102,26 +104,21 @@ fn within(edit tx: Tx, clip_id: Int, window: TrackSpan) -> List<TrackSpan> {
   parts_of(edit tx, clip_id, [window]).map(part => part.span)
 }
 
+// What's withdrawn in one span, merged, and the stretch from its first millisecond to its last.
+data Withdrawn is Row { span_index: Int, stretch: TrackSpan, withdrawn: Text }
+
 // Returns what's outstanding in each span, under that span's index. A span's parts are joined and
 // in order, and are never joined to another span's.
 pub fn parts_of(edit tx: Tx, clip_id: Int, spans: [TrackSpan]) -> List<Numbered> {
+  withdrawn: sql.Rows<Withdrawn> = """
+    select span_index, track, min(start_ms) as start_ms, max(end_ms) as end_ms,
+      range_agg(int8range(start_ms, end_ms)) as withdrawn
+    from {affected.withdrawn_parts(clip_id, spans)} part group by span_index, track
+    """
   tx.all<Numbered>("""
-    select span_index, sought.track, lower(stretch) as start_ms, upper(stretch) as end_ms
-    from (
-      select span_index, track, range_agg(int8range(start_ms, end_ms)) as withdrawn
-      from {affected.withdrawn_parts(clip_id, spans)} part group by span_index, track) sought
-    cross join lateral (
-      select coalesce(range_agg(int8range(removed_span.start_ms, removed_span.end_ms)), int8multirange())
-        as spans
-      from {access.removed_spans()}
-      where removed_span.clip_id = {clip_id} and {database.on_sought_track}
-        and removed_span.start_ms < upper(sought.withdrawn)
-        and removed_span.start_ms >= coalesce((
-          select removed_span.start_ms from {access.removed_spans()}
-          where removed_span.clip_id = {clip_id} and {database.on_sought_track}
-            and removed_span.start_ms <= lower(sought.withdrawn)
-          order by removed_span.start_ms desc limit 1), 0)) removed
-    cross join lateral unnest(sought.withdrawn - removed.spans) stretch
+    select span_index, track, lower(stretch) as start_ms, upper(stretch) as end_ms
+    from {removed.near(clip_id, withdrawn)} span
+    cross join lateral unnest(withdrawn - removed) stretch
     order by span_index, start_ms
     """)
 }

@@ -14,6 +14,7 @@ import ./clips { Clip }
 import ./database
 import ./holdings
 import ./outstanding
+import ./removed
 import ./spans { Slack, Track, TrackSpan }
 
 pub fn add_routes(edit router: http.Router<Text>) {
@@ -138,7 +139,7 @@ fn first_removed(edit tx: Tx, clip_id: Int, spans: Spans, slack: Slack) -> Int? 
     select span_index from {affected.middles(spans, slack)} sought
     where sought.start_ms < (
       select removed_span.end_ms from {access.removed_spans()}
-      where removed_span.clip_id = {clip_id} and {database.on_sought_track}
+      where removed_span.clip_id = {clip_id} and {removed.on_sought_track}
         and removed_span.start_ms < sought.end_ms
       order by removed_span.start_ms desc limit 1)
     order by span_index limit 1
