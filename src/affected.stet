@@ -14,6 +14,7 @@ import ./access { WithdrawalReader }
 import ./clips
 import ./database
 import ./lineage { Run }
+import ./origins
 import ./spans { Ms, Slack, Span, Track, TrackSpan }
 import ./withdrawals { Withdrawal }
 
@@ -55,26 +56,34 @@ fn overlaps() -> sql.Rows<Overlap> {
     """
 }
 
+// A track's runs of one origin, as three arrays.
+data RunsOfOrigin is Row {
+  clip_id: Int,
+  track: Track,
+  origin_clip_id: Int,
+  starts: List<Int>,
+  ends: List<Int>,
+  origin_starts: List<Int>,
+}
+
 // A clip can have millions of overlaps, which is too many to sort. These are its earliest from
-// `start_ms` on: those of the first `run_count` runs that have any. To find those runs, each
-// origin's withdrawals are merged once, so that a run isn't compared with them one by one.
+// `start_ms` on: those of the first `run_count` runs that have any. To find those runs, each is
+// compared with its origin's merged withdrawals, and not with them one by one.
 fn first_overlaps(clip_id: Int, start_ms: Int, run_count: Int) -> sql.Rows<Overlap> {
+  by_origin: sql.Rows<RunsOfOrigin> = """
+    select clip_id, track, origin_clip_id, array_agg(start_ms) as starts,
+      array_agg(end_ms) as ends, array_agg(origin_start_ms) as origin_starts
+    from {access.runs()} where clip_id = {clip_id} and start_ms >= {start_ms}
+    group by clip_id, track, origin_clip_id
+    """
   """
     select {overlap_columns}
     from (
       select origin.clip_id, origin.track, origin.origin_clip_id, piece.*
-      from (
-        select clip_id, track, origin_clip_id, array_agg(start_ms) as starts,
-          array_agg(end_ms) as ends, array_agg(origin_start_ms) as origin_starts
-        from {access.runs()} where clip_id = {clip_id} and start_ms >= {start_ms}
-        group by clip_id, track, origin_clip_id) origin
-      cross join lateral (
-        select range_agg(int8range(withdrawal.start_ms, withdrawal.end_ms)) as passages
-        from {access.withdrawals()}
-        where withdrawal.clip_id = origin.origin_clip_id and withdrawal.track = origin.track) withdrawn
+      from {withdrawals.merged_for(by_origin)} origin
       cross join lateral unnest(origin.starts, origin.ends, origin.origin_starts)
         as piece (start_ms, end_ms, origin_start_ms)
-      where withdrawn.passages
+      where origin.withdrawn
         && int8range(piece.origin_start_ms, piece.origin_start_ms + (piece.end_ms - piece.start_ms))
       order by piece.start_ms fetch first ({run_count}) rows with ties) run
     cross join lateral (
@@ -200,32 +209,30 @@ pub fn middles(spans: [TrackSpan], slack: Slack) -> sql.Rows<Numbered> {
 // origin.
 data Piece is Row { span_index: Int, track: Track, shift: Int, passage: Text, withdrawn: Text }
 
-// Each span is one range of the runs' key, and each origin's withdrawals are merged once.
+// A track's pieces of one origin, as three arrays.
+data PiecesOfOrigin is Row {
+  track: Track,
+  origin_clip_id: Int,
+  indexes: List<Int>,
+  shifts: List<Int>,
+  passages: Text,
+}
+
 fn pieces(clip_id: Int, spans: sql.Rows<Numbered>) -> sql.Rows<Piece> {
+  sought: sql.Rows<origins.Sought> = """
+    select span_index as index, {clip_id}::bigint as clip_id, track, start_ms, end_ms
+    from {spans} span
+    """
+  by_origin: sql.Rows<PiecesOfOrigin> = """
+    select track, origin_clip_id, array_agg(index) as indexes, array_agg(shift) as shifts,
+      array_agg(int8range(
+        greatest(start_ms, span_start_ms) - shift, least(end_ms, span_end_ms) - shift)) as passages
+    from (select *, start_ms - origin_start_ms as shift from {origins.overlapping(sought)} run) run
+    group by track, origin_clip_id
+    """
   """
-    select piece.*, origin.track, withdrawn.passages as withdrawn
-    from (
-      select span.track, run.origin_clip_id, array_agg(span_index) as indexes,
-        array_agg(run.shift) as shifts,
-        array_agg(int8range(
-          greatest(run.start_ms, span.start_ms) - run.shift,
-          least(run.end_ms, span.end_ms) - run.shift)) as passages
-      from {spans} span
-      cross join lateral (
-        select run.*, run.start_ms - run.origin_start_ms as shift from {access.runs()}
-        where run.clip_id = {clip_id} and run.track = span.track and run.start_ms < span.end_ms
-          and run.start_ms >= (
-            select run.start_ms from {access.runs()}
-            where run.clip_id = {clip_id} and run.track = span.track
-              and run.start_ms <= span.start_ms
-            order by run.start_ms desc limit 1)
-        order by run.start_ms) run
-      group by span.track, run.origin_clip_id) origin
-    cross join lateral (
-      select coalesce(range_agg(int8range(withdrawal.start_ms, withdrawal.end_ms)), int8multirange())
-        as passages
-      from {access.withdrawals()}
-      where withdrawal.clip_id = origin.origin_clip_id and withdrawal.track = origin.track) withdrawn
+    select piece.*, origin.track, origin.withdrawn
+    from {withdrawals.merged_for(by_origin)} origin
     cross join lateral unnest(origin.indexes, origin.shifts, origin.passages)
       as piece (span_index, shift, passage)
     """

@@ -8,7 +8,7 @@ import server/verbs { Verbs }
 import ./access
 import ./clips
 import ./lineage { Cut, Footage, Lineage, Origin, Run, origin_in }
-import ./spans { Span, Track }
+import ./spans { Span, Track, TrackSpan }
 import ./timelines { Segment, Timeline, start_of }
 
 pub fn add_routes(edit router: http.Router<Text>) {
@@ -35,6 +35,36 @@ pub fn within(edit tx: Tx, clip_id: Int, track: Track, span: Span) -> List<Run> 
     "select * from {access.runs()} where clip_id = {clip_id} and track = {track} order by start_ms"
   )
   runs.filter_map(run => run.trimmed(span.start_ms, span.end_ms))
+}
+
+// A span of a published clip, with a number to tell it from the others.
+pub data Sought is Row { index: Int, clip_id: Int, span: TrackSpan }
+
+// A whole run, and the span that it overlaps.
+pub data Overlapping is Row {
+  index: Int,
+  span_start_ms: Int,
+  span_end_ms: Int,
+  track: Track,
+  run: Run,
+}
+
+// Each span's runs are one range of the primary key, from the run that the span starts in.
+pub fn overlapping(spans: sql.Rows<Sought>) -> sql.Rows<Overlapping> {
+  """
+    select sought.index, sought.start_ms as span_start_ms, sought.end_ms as span_end_ms, run.*
+    from {spans} sought
+    cross join lateral (
+      select run.* from {access.runs()}
+      where run.clip_id = sought.clip_id and run.track = sought.track
+        and run.start_ms < sought.end_ms
+        and run.start_ms >= (
+          select run.start_ms from {access.runs()}
+          where run.clip_id = sought.clip_id and run.track = sought.track
+            and run.start_ms <= sought.start_ms
+          order by run.start_ms desc limit 1)
+      order by run.start_ms) run
+    """
 }
 
 // A loop of a loop multiplies the runs, so without this a few small requests could save millions.
@@ -126,24 +156,15 @@ fn load_sources(edit tx: Tx, track: Track, timeline: Timeline) -> List<List<Run>
     ends.push(excerpt.end_ms)
   }
 
-  // Each excerpt is one range of the primary key, from the run that it starts in. The limit is
-  // inside the sort, so that Postgres stops reading as soon as there are too many.
+  excerpts: sql.Rows<Sought> = """
+    select *, {track}::text as track
+    from unnest({indexes}::bigint[], {ids}::bigint[], {starts}::bigint[], {ends}::bigint[])
+      as excerpt (index, clip_id, start_ms, end_ms)
+    """
+
+  // The limit is inside the sort, so that Postgres stops reading as soon as there are too many.
   borrowed = tx.all<BorrowedRun>("""
-    select * from (
-      select excerpt.index, overlapping.*
-      from unnest({indexes}::bigint[], {ids}::bigint[], {starts}::bigint[], {ends}::bigint[])
-        as excerpt (index, clip_id, start_ms, end_ms)
-      cross join lateral (
-        select run.* from {access.runs()}
-        where run.clip_id = excerpt.clip_id and run.track = {track}
-          and run.start_ms < excerpt.end_ms
-          and run.start_ms >= (
-            select run.start_ms from {access.runs()}
-            where run.clip_id = excerpt.clip_id and run.track = {track}
-              and run.start_ms <= excerpt.start_ms
-            order by run.start_ms desc limit 1)
-        order by run.start_ms) overlapping
-      limit {max_borrowed_runs + 1}) borrowed
+    select * from (select * from {overlapping(excerpts)} run limit {max_borrowed_runs + 1}) borrowed
     order by index, start_ms
     """)
   if borrowed.size > max_borrowed_runs {

@@ -23,6 +23,7 @@ import server/verbs { Verbs }
 import ./access { Moderator }
 import ./database
 import ./spans { Ms, Track }
+import ./withdrawals
 
 pub fn add_routes(edit router: http.Router<Text>) {
   router.query("GET /queue", list_queue)
@@ -84,36 +85,37 @@ fn places(match_count: Int) -> sql.Rows<Place> {
 // How much of one of a clip's passages is outstanding.
 data Time is Row { clip_id: Int, track: Track, ms: Ms }
 
+// The passages that some clips still hold of one origin's track, as two arrays.
+data HeldOfOrigin is Row { origin_clip_id: Int, track: Track, clip_ids: List<Int>, passages: Text }
+
 // A clip's passages can meet millions of withdrawn stretches, so those aren't added one by one.
 // `totals` has how much of the origin is withdrawn up to the end of each. A passage holds what's
 // withdrawn before its end, less what's withdrawn before its start.
 fn outstanding_times(clip_ids: [Int]) -> sql.Rows<Time> {
+  by_origin: sql.Rows<HeldOfOrigin> = """
+    select origin_clip_id, track, array_agg(clip_id) as clip_ids, array_agg(passage) as passages
+    from unnest({clip_ids}::bigint[]) as wanted (id)
+    cross join lateral (
+      select clip_id, track, origin_clip_id, unnest(coalesce(remaining, played)) as passage
+      from {access.holdings()} where clip_id = wanted.id) held
+    group by origin_clip_id, track
+    """
   """
     select placed.clip_id, origin.track,
       coalesce(totals[at_end] - greatest(ends[at_end] - upper(passage), 0), 0)
         - coalesce(totals[at_start] - greatest(ends[at_start] - lower(passage), 0), 0) as ms
-    from (
-      select origin_clip_id, track, array_agg(clip_id) as clip_ids, array_agg(passage) as passages
-      from unnest({clip_ids}::bigint[]) as wanted (id)
-      cross join lateral (
-        select clip_id, track, origin_clip_id, unnest(coalesce(remaining, played)) as passage
-        from {access.holdings()} where clip_id = wanted.id) held
-      group by origin_clip_id, track) origin
+    from {withdrawals.merged_for(by_origin)} origin
     cross join lateral (
       select array_agg(lower(stretch) order by stretch) as starts,
         array_agg(upper(stretch) order by stretch) as ends,
         array_agg(total order by stretch) as totals
       from (
         select stretch, sum(upper(stretch) - lower(stretch)) over (order by stretch)::bigint as total
-        from (
-          select unnest(range_agg(int8range(start_ms, end_ms))) as stretch
-          from {access.withdrawals()}
-          where withdrawal.clip_id = origin.origin_clip_id and withdrawal.track = origin.track) merged
-        ) running
-      having count(*) > 0) withdrawn
+        from (select unnest(origin.withdrawn) as stretch) merged) running
+      having count(*) > 0) stretches
     cross join lateral (
-      select clip_id, passage, width_bucket(lower(passage), withdrawn.starts) as at_start,
-        width_bucket(upper(passage), withdrawn.starts) as at_end
+      select clip_id, passage, width_bucket(lower(passage), stretches.starts) as at_start,
+        width_bucket(upper(passage), stretches.starts) as at_end
       from (select unnest(origin.clip_ids) as clip_id, unnest(origin.passages) as passage) piece
       offset 0) placed
     """

@@ -120,6 +120,24 @@ fn list_withdrawals(_: Moderator, paging: owned.Wanted<1000>) -> Page<Withdrawal
   db.page<Withdrawal>(access.withdrawals(), "id desc", paging.page())
 }
 
+pub data WithWithdrawn<T> { origin: T, withdrawn: Text }
+pub WithWithdrawn<T: Row> is Row
+
+// Each of these rows has an `origin_clip_id` and a `track`. This adds `withdrawn`, which merges all
+// the passages that have been withdrawn from that track. A track can have 200 withdrawals, so
+// callers group their rows by origin first, and each origin's are merged once.
+pub fn merged_for<T: Row + sql.Named>(grouped: sql.Rows<T>) -> sql.Rows<WithWithdrawn<T>> {
+  """
+    select origin.*, merged.withdrawn
+    from {grouped} origin
+    cross join lateral (
+      select coalesce(range_agg(int8range(withdrawal.start_ms, withdrawal.end_ms)), int8multirange())
+        as withdrawn
+      from {access.withdrawals()}
+      where withdrawal.clip_id = origin.origin_clip_id and withdrawal.track = origin.track) merged
+    """
+}
+
 // ## Taking turns with new clips
 // A clip shares this lock from its check to its commit, and a withdrawal holds it alone. So a clip
 // either sees a withdrawal, or is saved before that's answered and is on its list from the start.
