@@ -28,6 +28,12 @@ fn show_progress(reader: WithdrawalReader, edit tx: Tx) -> Progress {
   withdrawal = withdrawals.get(edit tx, reader)
   Withdrawal { clip_id, track, start_ms, end_ms, .. } = withdrawal
 
+  // This totals how much of each row's `passage` the withdrawal has.
+  time_withdrawn: sql.Fragment<Totals> = """
+    sum(least(upper(passage), {end_ms}) - greatest(lower(passage), {start_ms}))
+      filter (where passage && int8range({start_ms}, {end_ms}))
+    """
+
   // A withdrawal is of one origin's track, so each clip has one holding of it. With `offset 0`,
   // each sum is worked out once, and not wherever it's used.
   totals = row.required(tx.one<Totals>("""
@@ -36,14 +42,12 @@ fn show_progress(reader: WithdrawalReader, edit tx: Tx) -> Progress {
       coalesce(sum(outstanding_ms), 0)::bigint as outstanding_ms
     from (
       select affected_ms, case when remaining is null then affected_ms else (
-        select sum(least(upper(passage), {end_ms}) - greatest(lower(passage), {start_ms}))
-        from (select unnest(reached.remaining) as passage) passages
-        where passage && int8range({start_ms}, {end_ms})) end as outstanding_ms
+        select {time_withdrawn} from (select unnest(reached.remaining) as passage) passages
+        ) end as outstanding_ms
       from (
         select remaining, (
-          select sum(least(upper(passage), {end_ms}) - greatest(lower(passage), {start_ms}))
-          from (select unnest(holding.played) as passage) passages
-          where passage && int8range({start_ms}, {end_ms})) as affected_ms
+          select {time_withdrawn} from (select unnest(holding.played) as passage) passages
+          ) as affected_ms
         from {access.holdings()} where origin_clip_id = {clip_id} and track = {track}
         offset 0) reached
       where affected_ms > 0 offset 0) by_clip

@@ -41,13 +41,12 @@ fn show_trail(_: Anyone, edit tx: Tx, id: Int, wanted: Wanted) -> Trail {
 fn find_origin(edit tx: Tx, id: Int, wanted: Wanted) -> Step {
   row.required(tx.one<Step>("""
     select clip.id as clip_id, holder.origin_start_ms + {wanted.at_ms} - holder.start_ms as at_ms,
-      clip.title, clip.creator_id, creator.name as creator_name
+      clip.title, clip.creator_id, clip.creator_name
     from (
       select * from {access.runs()}
       where clip_id = {id} and track = {wanted.track} and start_ms <= {wanted.at_ms}
       order by start_ms desc limit 1) holder
-    join {access.clips()} on clip.id = holder.origin_clip_id
-    join {access.creators()} creator on creator.id = clip.creator_id
+    join {clips.all()} clip on clip.id = holder.origin_clip_id
     """))
 }
 
@@ -65,10 +64,9 @@ fn follow_excerpts(edit tx: Tx, id: Int, wanted: Wanted) -> List<Step> {
           and segment.start_ms <= step.at_ms
         order by segment.start_ms desc limit 1) holder
       where holder.source_clip_id is not null and step.depth < {wanted.limit})
-    select clip.id as clip_id, step.at_ms, clip.title, clip.creator_id, creator.name as creator_name
+    select clip.id as clip_id, step.at_ms, clip.title, clip.creator_id, clip.creator_name
     from step
-    join {access.clips()} on clip.id = step.clip_id
-    join {access.creators()} creator on creator.id = clip.creator_id
+    join {clips.all()} clip on clip.id = step.clip_id
     order by step.depth
     """)
 }
