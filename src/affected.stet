@@ -87,7 +87,8 @@ fn first_overlaps(clip_id: Int, start_ms: Int, run_count: Int) -> sql.Rows<Overl
         && int8range(piece.origin_start_ms, piece.origin_start_ms + (piece.end_ms - piece.start_ms))
       order by piece.start_ms fetch first ({run_count}) rows with ties) run
     cross join lateral (
-      select * from {access.withdrawals()} where {withdrawal_reaches_run} offset 0) withdrawal
+      select * from {access.withdrawals()} where {withdrawal_reaches_run}
+      {database.row_by_row}) withdrawal
     """
 }
 

@@ -31,7 +31,8 @@ fn show_credits(_: Anyone, edit tx: Tx, id: Int) -> Credits {
       select origin_clip_id, track, sum(end_ms - start_ms) as ms from {access.runs()}
       where clip_id = {id} group by origin_clip_id, track) origin
     cross join lateral (
-      select * from {clips.all()} clip where clip.id = origin.origin_clip_id offset 0) clip
+      select * from {clips.all()} clip where clip.id = origin.origin_clip_id
+      {database.row_by_row}) clip
     group by clip.creator_id, clip.creator_name
     order by picture_ms desc, sound_ms desc, clip.creator_id
     """)

@@ -326,10 +326,24 @@ pub Migrations is db.Schema {
   ]
 }
 
+// ## Keeping statements fast
 // Postgres plans by statistics, which are always of the past, and one request can make them wrong
 // by thousands of times. It may then scan a whole table for each of a clip's runs. So a statement
 // that looks up many rows does each in a subquery of its own, which every index that Postgres might
-// choose has to suit, and this leaves it only those indexes for the rest of the transaction.
+// choose has to suit. test/plans.py checks that this works.
+//
+// Postgres merges a plain subquery into the statement around it, but never one that ends with
+// `offset 0`. That changes no answer, and these two constants name the reasons for wanting it.
+
+// Ends a lateral subquery that has to be looked up for each row. Once it was merged, it would be an
+// ordinary join, which Postgres might do by reading the whole table.
+pub const row_by_row: Sql = "offset 0"
+
+// Ends a subquery that has costly columns. Once it was merged, each would be worked out again
+// wherever it's used.
+pub const computed_once: Sql = "offset 0"
+
+// Leaves Postgres only its indexes, for the rest of the transaction.
 //
 // It also stops Postgres compiling a statement that it expects to be costly, which can take most of
 // a second. It expects that of any with several lateral joins, however little there is to read.

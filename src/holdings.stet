@@ -12,6 +12,7 @@ import ./access
 import ./lineage { Run }
 import ./removed
 import ./spans { Track }
+import ./database
 
 data ClipRun is Row { clip_id: Int, track: Track, run: Run }
 
@@ -34,7 +35,7 @@ pub fn refresh(edit tx: Tx, clip_id: Int, tracks: [Track]) {
       select clip_id, track, origin_clip_id, start_ms - origin_start_ms as shift,
         removed && int8range(start_ms, end_ms) as is_cut,
         multirange(int8range(start_ms, end_ms)) - removed as rest
-      from {removed.near(clip_id, runs)} run offset 0) piece
+      from {removed.near(clip_id, runs)} run {database.computed_once}) piece
     left join lateral unnest(piece.rest) stretch on true
     group by piece.clip_id, piece.track, piece.origin_clip_id having bool_or(is_cut)
     on conflict (clip_id, track, origin_clip_id) do update set remaining = excluded.remaining

@@ -34,8 +34,7 @@ fn show_progress(reader: WithdrawalReader, edit tx: Tx) -> Progress {
       filter (where passage && int8range({start_ms}, {end_ms}))
     """
 
-  // A withdrawal is of one origin's track, so each clip has one holding of it. With `offset 0`,
-  // each sum is worked out once, and not wherever it's used.
+  // A withdrawal is of one origin's track, so each clip has one holding of it.
   totals = row.required(tx.one<Totals>("""
     select count(*) as clips_affected, coalesce(sum(affected_ms), 0)::bigint as affected_ms,
       count(*) filter (where outstanding_ms > 0) as clips_outstanding,
@@ -49,8 +48,8 @@ fn show_progress(reader: WithdrawalReader, edit tx: Tx) -> Progress {
           select {time_withdrawn} from (select unnest(holding.played) as passage) passages
           ) as affected_ms
         from {access.holdings()} where origin_clip_id = {clip_id} and track = {track}
-        offset 0) reached
-      where affected_ms > 0 offset 0) by_clip
+        {database.computed_once}) reached
+      where affected_ms > 0 {database.computed_once}) by_clip
     """))
   Progress { withdrawal: format.Flat(withdrawal), totals: format.Flat(totals) }
 }

@@ -76,7 +76,7 @@ fn places(match_count: Int) -> sql.Rows<Place> {
       from {access.open_withdrawals()}
       cross join lateral (
         select held_passage.clip_id from {access.held_passages()}
-        where held_passage.area && open_withdrawal.area offset 0) held
+        where held_passage.area && open_withdrawal.area {database.row_by_row}) held
       order by open_withdrawal.id fetch first ({match_count}) rows with ties) matches
     group by clip_id
     """
@@ -117,7 +117,7 @@ fn outstanding_times(clip_ids: [Int]) -> sql.Rows<Time> {
       select clip_id, passage, width_bucket(lower(passage), stretches.starts) as at_start,
         width_bucket(upper(passage), stretches.starts) as at_end
       from (select unnest(origin.clip_ids) as clip_id, unnest(origin.passages) as passage) piece
-      offset 0) placed
+      {database.computed_once}) placed
     """
 }
 
@@ -128,9 +128,10 @@ fn summarize(edit tx: Tx, clip_ids: [Int]) -> Map<Int, Summary> {
     from (
       select clip_id, coalesce(sum(ms) filter (where track = 'sound'), 0)::bigint as sound_ms,
         coalesce(sum(ms) filter (where track = 'picture'), 0)::bigint as picture_ms
-      from (select * from {outstanding_times(clip_ids)} times offset 0) times
+      from (select * from {outstanding_times(clip_ids)} times {database.computed_once}) times
       where ms > 0 group by clip_id) by_clip
-    cross join lateral (select * from {access.clips()} where clip.id = by_clip.clip_id offset 0) clip
+    cross join lateral (
+      select * from {access.clips()} where clip.id = by_clip.clip_id {database.row_by_row}) clip
     """)
   Map.of(summaries, summary => (summary.clip_id, summary))
 }

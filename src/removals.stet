@@ -196,7 +196,8 @@ fn list_removed(_: Moderator, edit tx: Tx, id: Int, paging: owned.Wanted<1000>) 
     select removed_span.*, moderator_id, removed_at, track = 'picture' as is_picture
     from {access.removed_spans()}
     cross join lateral (
-      select * from {access.removals()} where removal.id = removed_span.removal_id offset 0) removal
+      select * from {access.removals()} where removal.id = removed_span.removal_id
+      {database.row_by_row}) removal
     where removed_span.clip_id = {clip.id}
     """
   tx.page<Removed>(rows, "is_picture, start_ms", paging.page())
