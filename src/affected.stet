@@ -14,8 +14,8 @@ import ./access { WithdrawalReader }
 import ./clips
 import ./database
 import ./lineage { Run }
-import ./origins
-import ./spans { Ms, Slack, Span, Track, TrackSpan }
+import ./pages
+import ./spans { Ms, Span, Track }
 import ./withdrawals { Withdrawal }
 
 pub fn add_routes(edit router: http.Router<Text>) {
@@ -150,7 +150,7 @@ fn list_for_withdrawal(reader: WithdrawalReader, edit tx: Tx, paging: Paging) ->
   as_affected(tx.page<Overlap>(rows, "clip_id, start_ms", paging.page()))
 }
 
-// A place in a clip's list. The library's cursor can't be read, so it couldn't narrow the search.
+// Where the last page of a clip's list ended.
 data Cursor { start_ms: Int = 0, withdrawal_id: Int = 0 }
 
 fn Overlap.cursor_text(self) -> Text { "{@run.start_ms}-{@withdrawal_id}" }
@@ -160,17 +160,12 @@ fn parse_cursor(text: Str) -> Cursor? {
   Cursor { start_ms: try start_ms.to_int(), withdrawal_id: try (try withdrawal_id).to_int() }
 }
 
-fn start_of_page(wanted: db.PageRequest) -> Cursor {
-  text = wanted.after else return Cursor {}
-  parse_cursor(text) else fail error.bad_request("after has to be the next of an earlier page")
-}
-
 // This is public, so that a remixer can see what to cut around.
 fn list_for_clip(_: Anyone, edit tx: Tx, id: Int, paging: Paging) -> Page<Affected> {
   database.use_indexes(edit tx)
   clip = clips.get(edit tx, id)
   wanted = paging.page()
-  after = start_of_page(wanted)
+  after = pages.cursor(wanted, parse_cursor) else Cursor {}
 
   // One more run tells whether there's a next page, and the two at the cursor may have nothing
   // left.
@@ -180,84 +175,4 @@ fn list_for_clip(_: Anyone, edit tx: Tx, id: Int, paging: Paging) -> Page<Affect
     tx.page<Overlap>(rows, "start_ms, withdrawal_id", db.PageRequest { limit: wanted.limit })
   if page.next is not none { page.next = page.items[page.items.size - 1].cursor_text() }
   as_affected(page)
-}
-
-// ## Withdrawn material, whatever its withdrawal
-
-pub data Numbered is Row { span_index: Int, span: TrackSpan }
-
-// These spans as rows, each with its index in the list.
-fn numbered(spans: [TrackSpan]) -> sql.Rows<Numbered> {
-  tracks = spans.map(span => span.track)
-  (starts, ends) = (spans.map(span => span.start_ms), spans.map(span => span.end_ms))
-  """
-    select position - 1 as span_index, track, start_ms, end_ms
-    from unnest({tracks}::text[], {starts}::bigint[], {ends}::bigint[])
-      with ordinality as span (track, start_ms, end_ms, position)
-    """
-}
-
-// Each span less its edges. One that's all edge is left out.
-pub fn middles(spans: [TrackSpan], slack: Slack) -> sql.Rows<Numbered> {
-  """
-    select span_index, track, start_ms + {slack} as start_ms, end_ms - {slack} as end_ms
-    from {numbered(spans)} whole where end_ms - start_ms > {2 * slack}
-    """
-}
-
-// The part of a run that's within the span at `span_index`. It plays the range `passage` of its
-// origin, `shift` ms later than the origin does. `withdrawn` is the ranges withdrawn from that
-// origin.
-data Piece is Row { span_index: Int, track: Track, shift: Int, passage: Text, withdrawn: Text }
-
-// A track's pieces of one origin, as three arrays.
-data PiecesOfOrigin is Row {
-  track: Track,
-  origin_clip_id: Int,
-  indexes: List<Int>,
-  shifts: List<Int>,
-  passages: Text,
-}
-
-fn pieces(clip_id: Int, spans: sql.Rows<Numbered>) -> sql.Rows<Piece> {
-  sought: sql.Rows<origins.Sought> = """
-    select span_index as index, {clip_id}::bigint as clip_id, track, start_ms, end_ms
-    from {spans} span
-    """
-  by_origin: sql.Rows<PiecesOfOrigin> = """
-    select track, origin_clip_id, array_agg(index) as indexes, array_agg(shift) as shifts,
-      array_agg(int8range(
-        greatest(start_ms, span_start_ms) - shift, least(end_ms, span_end_ms) - shift)) as passages
-    from (select *, start_ms - origin_start_ms as shift from {origins.overlapping(sought)} run) run
-    group by track, origin_clip_id
-    """
-  """
-    select piece.*, origin.track, origin.withdrawn
-    from {withdrawals.merged_for(by_origin)} origin
-    cross join lateral unnest(origin.indexes, origin.shifts, origin.passages)
-      as piece (span_index, shift, passage)
-    """
-}
-
-// Returns the index of the first span whose middle has a millisecond which holds no withdrawn
-// material, or that's all edge and holds none at all. The spans have to lie within the clip.
-pub fn first_not_withdrawn(edit tx: Tx, clip_id: Int, spans: [TrackSpan], slack: Slack) -> Int? {
-  all_edge = numbered(spans).where("end_ms - start_ms <= {2 * slack}")
-  tx.one<Int>("""
-    select span_index from {pieces(clip_id, middles(spans, slack))} piece
-    where not withdrawn @> passage
-    union all
-    select span_index from {pieces(clip_id, all_edge)} piece
-    group by span_index having not bool_or(withdrawn && passage)
-    order by span_index limit 1
-    """)
-}
-
-// The parts of each span that hold withdrawn material. They may touch, but they don't overlap.
-pub fn withdrawn_parts(clip_id: Int, spans: [TrackSpan]) -> sql.Rows<Numbered> {
-  """
-    select span_index, track, lower(part) + shift as start_ms, upper(part) + shift as end_ms
-    from {pieces(clip_id, numbered(spans))} piece
-    cross join lateral unnest(withdrawn * multirange(passage)) part
-    """
 }

@@ -1,14 +1,14 @@
 // Lists what's still to be taken down from a clip: its withdrawn material that's in no removal.
-import error
 import sql { Row }
 import server/db { Page, Tx }
 import server/http
 import server/owned
 import server/verbs { Verbs }
 import ./access { Moderator }
-import ./affected { Numbered }
 import ./clips { Clip }
 import ./database
+import ./pages
+import ./pieces { Numbered }
 import ./removed
 import ./spans { Ms, Track, TrackSpan }
 
@@ -27,11 +27,6 @@ fn parse_cursor(text: Str) -> Cursor? {
   Cursor { track: try Track.from_name(track), at_ms: try Ms.of(try (try at_ms).to_int()) }
 }
 
-fn start_of_page(wanted: db.PageRequest) -> Cursor {
-  text = wanted.after else return Cursor {}
-  parse_cursor(text) else fail error.bad_request("after has to be the next of an earlier page")
-}
-
 fn list_outstanding(
   _: Moderator,
   edit tx: Tx,
@@ -41,7 +36,7 @@ fn list_outstanding(
   database.use_indexes(edit tx)
   clip = clips.get(edit tx, id)
   wanted = paging.page()
-  after = start_of_page(wanted)
+  after = pages.cursor(wanted, parse_cursor) else Cursor {}
 
   // One more span tells that there's a next page, and that this page's last has ended.
   var items = first_spans(edit tx, clip, after.track, after.at_ms, wanted.limit + 1)
@@ -113,7 +108,7 @@ pub fn parts_of(edit tx: Tx, clip_id: Int, spans: [TrackSpan]) -> List<Numbered>
   withdrawn: sql.Rows<Withdrawn> = """
     select span_index, track, min(start_ms) as start_ms, max(end_ms) as end_ms,
       range_agg(int8range(start_ms, end_ms)) as withdrawn
-    from {affected.withdrawn_parts(clip_id, spans)} part group by span_index, track
+    from {pieces.withdrawn_parts(clip_id, spans)} part group by span_index, track
     """
   tx.all<Numbered>("""
     select span_index, track, lower(stretch) as start_ms, upper(stretch) as end_ms

@@ -9,11 +9,11 @@ import server/owned
 import server/row
 import server/verbs { Verbs }
 import ./access { Moderator }
-import ./affected
 import ./clips { Clip }
 import ./database
 import ./holdings
 import ./outstanding
+import ./pieces
 import ./removed
 import ./spans { Slack, Track, TrackSpan }
 
@@ -52,7 +52,7 @@ fn remove(moderator: Moderator, edit tx: Tx, id: Int, new: NewRemoval) -> Create
     clip_id == id
       and last clips.get(_, id) returned clip
       and every span in new.spans { span.end_ms <= clip.duration_ms }
-      and last affected.first_not_withdrawn(_, id, new.spans, new.slack_ms) returned none
+      and last pieces.first_not_withdrawn(_, id, new.spans, new.slack_ms) returned none
   }
 
   // No middle was found in an earlier removal, by a search that began once it had the lock.
@@ -92,7 +92,7 @@ fn check_within(clip: Clip, spans: Spans) {
 
 // This needs no lock, since what's withdrawn stays withdrawn.
 fn check_withdrawn(edit tx: Tx, clip_id: Int, spans: Spans, slack: Slack) {
-  index = affected.first_not_withdrawn(edit tx, clip_id, spans, slack) else return
+  index = pieces.first_not_withdrawn(edit tx, clip_id, spans, slack) else return
   refusal = error.new(422, "Some of that span holds no withdrawn material.", code: "not_withdrawn")
   fail error.with_field(refusal, "spans[{index}]")
 }
@@ -136,7 +136,7 @@ fn already_removed(index: Int) -> error.Error {
 // overlap, so of those that start before a middle's end, the last ends latest.
 fn first_removed(edit tx: Tx, clip_id: Int, spans: Spans, slack: Slack) -> Int? {
   tx.one<Int>("""
-    select span_index from {affected.middles(spans, slack)} sought
+    select span_index from {pieces.middles(spans, slack)} sought
     where sought.start_ms < (
       select removed_span.end_ms from {access.removed_spans()}
       where removed_span.clip_id = {clip_id} and {removed.on_sought_track}

@@ -1,0 +1,85 @@
+// Splits some spans of a clip into pieces, one for each run, and finds what's withdrawn in those.
+// Removals and outstanding spans need that, and don't mind which withdrawal it was.
+import sql { Row }
+import server/db { Tx }
+import ./origins
+import ./spans { Slack, Track, TrackSpan }
+import ./withdrawals
+
+pub data Numbered is Row { span_index: Int, span: TrackSpan }
+
+// These spans as rows, each with its index in the list.
+pub fn numbered(spans: [TrackSpan]) -> sql.Rows<Numbered> {
+  tracks = spans.map(span => span.track)
+  (starts, ends) = (spans.map(span => span.start_ms), spans.map(span => span.end_ms))
+  """
+    select position - 1 as span_index, track, start_ms, end_ms
+    from unnest({tracks}::text[], {starts}::bigint[], {ends}::bigint[])
+      with ordinality as span (track, start_ms, end_ms, position)
+    """
+}
+
+// Each span less its edges. One that's all edge is left out.
+pub fn middles(spans: [TrackSpan], slack: Slack) -> sql.Rows<Numbered> {
+  """
+    select span_index, track, start_ms + {slack} as start_ms, end_ms - {slack} as end_ms
+    from {numbered(spans)} whole where end_ms - start_ms > {2 * slack}
+    """
+}
+
+// The part of a run that's within the span at `span_index`. It plays the range `passage` of its
+// origin, `shift` ms later than the origin does. `withdrawn` is the ranges withdrawn from that
+// origin.
+pub data Piece is Row { span_index: Int, track: Track, shift: Int, passage: Text, withdrawn: Text }
+
+// A track's pieces of one origin, as three arrays.
+data PiecesOfOrigin is Row {
+  track: Track,
+  origin_clip_id: Int,
+  indexes: List<Int>,
+  shifts: List<Int>,
+  passages: Text,
+}
+
+pub fn within(clip_id: Int, spans: sql.Rows<Numbered>) -> sql.Rows<Piece> {
+  sought: sql.Rows<origins.Sought> = """
+    select span_index as index, {clip_id}::bigint as clip_id, track, start_ms, end_ms
+    from {spans} span
+    """
+  by_origin: sql.Rows<PiecesOfOrigin> = """
+    select track, origin_clip_id, array_agg(index) as indexes, array_agg(shift) as shifts,
+      array_agg(int8range(
+        greatest(start_ms, span_start_ms) - shift, least(end_ms, span_end_ms) - shift)) as passages
+    from (select *, start_ms - origin_start_ms as shift from {origins.overlapping(sought)} run) run
+    group by track, origin_clip_id
+    """
+  """
+    select piece.*, origin.track, origin.withdrawn
+    from {withdrawals.merged_for(by_origin)} origin
+    cross join lateral unnest(origin.indexes, origin.shifts, origin.passages)
+      as piece (span_index, shift, passage)
+    """
+}
+
+// Returns the index of the first span whose middle has a millisecond which holds no withdrawn
+// material, or that's all edge and holds none at all. The spans have to lie within the clip.
+pub fn first_not_withdrawn(edit tx: Tx, clip_id: Int, spans: [TrackSpan], slack: Slack) -> Int? {
+  all_edge = numbered(spans).where("end_ms - start_ms <= {2 * slack}")
+  tx.one<Int>("""
+    select span_index from {within(clip_id, middles(spans, slack))} piece
+    where not withdrawn @> passage
+    union all
+    select span_index from {within(clip_id, all_edge)} piece
+    group by span_index having not bool_or(withdrawn && passage)
+    order by span_index limit 1
+    """)
+}
+
+// The parts of each span that hold withdrawn material. They may touch, but they don't overlap.
+pub fn withdrawn_parts(clip_id: Int, spans: [TrackSpan]) -> sql.Rows<Numbered> {
+  """
+    select span_index, track, lower(part) + shift as start_ms, upper(part) + shift as end_ms
+    from {within(clip_id, numbered(spans))} piece
+    cross join lateral unnest(withdrawn * multirange(passage)) part
+    """
+}
