@@ -1,9 +1,8 @@
 // Splits some spans of a clip into pieces, one for each run, and finds what's withdrawn in those.
 // Removals and outstanding spans need that, and don't mind which withdrawal it was.
 import sql { Row }
-import server/db { Tx }
 import ./origins
-import ./spans { Slack, Track, TrackSpan }
+import ./spans { Track, TrackSpan }
 import ./withdrawals
 
 pub data Numbered is Row { span_index: Int, span: TrackSpan }
@@ -16,14 +15,6 @@ pub fn numbered(spans: [TrackSpan]) -> sql.Rows<Numbered> {
     select position - 1 as span_index, track, start_ms, end_ms
     from unnest({tracks}::text[], {starts}::bigint[], {ends}::bigint[])
       with ordinality as span (track, start_ms, end_ms, position)
-    """
-}
-
-// Each span less its edges. One that's all edge is left out.
-pub fn middles(spans: [TrackSpan], slack: Slack) -> sql.Rows<Numbered> {
-  """
-    select span_index, track, start_ms + {slack} as start_ms, end_ms - {slack} as end_ms
-    from {numbered(spans)} whole where end_ms - start_ms > {2 * slack}
     """
 }
 
@@ -59,20 +50,6 @@ pub fn within(clip_id: Int, spans: sql.Rows<Numbered>) -> sql.Rows<Piece> {
     cross join lateral unnest(origin.indexes, origin.shifts, origin.passages)
       as piece (span_index, shift, passage)
     """
-}
-
-// Returns the index of the first span whose middle has a millisecond which holds no withdrawn
-// material, or that's all edge and holds none at all. The spans have to lie within the clip.
-pub fn first_not_withdrawn(edit tx: Tx, clip_id: Int, spans: [TrackSpan], slack: Slack) -> Int? {
-  all_edge = numbered(spans).where("end_ms - start_ms <= {2 * slack}")
-  tx.one<Int>("""
-    select span_index from {within(clip_id, middles(spans, slack))} piece
-    where not withdrawn @> passage
-    union all
-    select span_index from {within(clip_id, all_edge)} piece
-    group by span_index having not bool_or(withdrawn && passage)
-    order by span_index limit 1
-    """)
 }
 
 // The parts of each span that hold withdrawn material. They may touch, but they don't overlap.

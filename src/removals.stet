@@ -1,5 +1,5 @@
-// A moderator mutes or blanks withdrawn spans of a clip elsewhere, and records it here.
-import error
+// A moderator mutes or blanks withdrawn spans of a clip elsewhere, and records it here. cuts.stet
+// decides which spans are accepted.
 import format
 import json { Json }
 import sql { Row }
@@ -9,17 +9,15 @@ import server/owned
 import server/row
 import server/verbs { Verbs }
 import ./access { Moderator }
-import ./clips { Clip }
+import ./clips
+import ./cuts { Slack }
 import ./database
 import ./holdings
 import ./outstanding
-import ./pieces
-import ./removed
-import ./spans { Slack, Track, TrackSpan }
+import ./spans { Track, TrackSpan }
 
 pub fn add_routes(edit router: http.Router<Text>) {
-  // With slack, a removal can have 101,000 parts to save, which may take longer than the usual 30
-  // s.
+  // With slack, a removal can have 101,000 parts to save, which may outlast the usual time limit.
   router.with(
     http.Options { max_body: 1 << 20, time_limit: 2m },
     group => group.change("POST /clips/:id/removals", remove),
@@ -52,13 +50,13 @@ fn remove(moderator: Moderator, edit tx: Tx, id: Int, new: NewRemoval) -> Create
     clip_id == id
       and last clips.get(_, id) returned clip
       and every span in new.spans { span.end_ms <= clip.duration_ms }
-      and last pieces.first_not_withdrawn(_, id, new.spans, new.slack_ms) returned none
+      and last cuts.first_not_withdrawn(_, id, new.spans, new.slack_ms) returned none
   }
 
   // No middle was found in an earlier removal, by a search that began once it had the lock.
-  claim before first_removed(_, _, _, _) { hold_off_removals(_, id) returned _ }
+  claim before cuts.first_removed(_, _, _, _) { cuts.hold_off_removals(_, id) returned _ }
   claim before save(_, _, _, _) {
-    last first_removed(_, id, new.spans, new.slack_ms) returned none
+    last cuts.first_removed(_, id, new.spans, new.slack_ms) returned none
   }
 
   // With no slack, what's saved is what was sent.
@@ -68,7 +66,7 @@ fn remove(moderator: Moderator, edit tx: Tx, id: Int, new: NewRemoval) -> Create
 
   // With slack, it's all that was found outstanding in those spans once it had the lock, and
   // nothing else. Each of them had some.
-  claim before outstanding.parts_of(_, _, _) { hold_off_removals(_, id) returned _ }
+  claim before outstanding.parts_of(_, _, _) { cuts.hold_off_removals(_, id) returned _ }
   claim before save(_, _, _, spans) {
     if new.slack_ms > 0 {
       last outstanding.parts_of(_, id, new.spans) returned found
@@ -78,72 +76,8 @@ fn remove(moderator: Moderator, edit tx: Tx, id: Int, new: NewRemoval) -> Create
   }
 
   database.use_indexes(edit tx)
-  check_within(clips.get(edit tx, id), new.spans)
-  check_withdrawn(edit tx, id, new.spans, new.slack_ms)
-  hold_off_removals(edit tx, id)
-  parts = parts_to_remove(edit tx, id, new.spans, new.slack_ms)
+  parts = cuts.parts_to_remove(edit tx, id, new.spans, new.slack_ms)
   Created(save(edit tx, moderator, id, parts))
-}
-
-fn check_within(clip: Clip, spans: Spans) {
-  index = spans.find_where(span => span.end_ms > clip.duration_ms) else return
-  fail clips.past_end("spans[{index}].end_ms", clip.duration_ms)
-}
-
-// This needs no lock, since what's withdrawn stays withdrawn.
-fn check_withdrawn(edit tx: Tx, clip_id: Int, spans: Spans, slack: Slack) {
-  index = pieces.first_not_withdrawn(edit tx, clip_id, spans, slack) else return
-  refusal = error.new(422, "Some of that span holds no withdrawn material.", code: "not_withdrawn")
-  fail error.with_field(refusal, "spans[{index}]")
-}
-
-// A clip's removals take turns. Nothing else takes this lock, so no withdrawal waits for it.
-fn hold_off_removals(edit tx: Tx, clip_id: Int) {
-  tx.execute(
-    "select pg_advisory_xact_lock(hashtextextended(current_schema() || '.removal', {clip_id}))"
-  )
-}
-
-// Returns what's outstanding in spans that have passed `check_withdrawn`. Only that is saved, since
-// the rest of an edge was never withdrawn, or is in an earlier removal.
-fn parts_to_remove(edit tx: Tx, clip_id: Int, spans: Spans, slack: Slack) -> List<TrackSpan> {
-  removed_index = first_removed(edit tx, clip_id, spans, slack)
-  if slack == 0 {
-    index = removed_index else return spans
-    fail already_removed(index)
-  }
-
-  // A span before that one may have nothing outstanding, and is then the first to be refused. Their
-  // middles are whole, so none has over 101 parts.
-  earlier = spans[..removed_index else spans.size]
-  parts = outstanding.parts_of(edit tx, clip_id, earlier)
-  with_parts = Set.of(parts.map(part => part.span_index))
-  for index, _ in earlier {
-    if not with_parts.has(index) { fail already_removed(index) }
-  }
-
-  if removed_index is some(index) { fail already_removed(index) }
-
-  parts.map(part => part.span)
-}
-
-fn already_removed(index: Int) -> error.Error {
-  refusal = error.conflict("Some of that span is removed already.", code: "already_removed")
-  error.with_field(refusal, "spans[{index}]")
-}
-
-// Returns the index of the first span whose middle has a removed millisecond. Removed spans never
-// overlap, so of those that start before a middle's end, the last ends latest.
-fn first_removed(edit tx: Tx, clip_id: Int, spans: Spans, slack: Slack) -> Int? {
-  tx.one<Int>("""
-    select span_index from {pieces.middles(spans, slack)} sought
-    where sought.start_ms < (
-      select removed_span.end_ms from {access.removed_spans()}
-      where removed_span.clip_id = {clip_id} and {removed.on_sought_track}
-        and removed_span.start_ms < sought.end_ms
-      order by removed_span.start_ms desc limit 1)
-    order by span_index limit 1
-    """)
 }
 
 data SpanRow is Row { removal_id: Int, clip_id: Int, span: TrackSpan }

@@ -13,10 +13,6 @@ pub const max_clip_ms = 3_600_000
 pub type Ms = Int where 0 <= it <= max_clip_ms
 pub type Length = Int where 1 <= it <= max_clip_ms
 
-// A cut on whole frames starts a little early and ends a little late. Its slack is how much of each
-// end is an edge, which needn't be outstanding. The rest is its middle.
-pub type Slack = Int where 0 <= it <= 100
-
 // Includes its start but not its end, so spans that only touch have nothing in common.
 pub data Span { start_ms: Ms, end_ms: Ms } where start_ms < end_ms
 
