@@ -12,5 +12,5 @@ limits src/main.stet
   only src/withdrawals may use src/access.withdrawals_to_add
   only src/removals may use src/access.removals_to_add, src/access.removed_spans_to_add
   only src/holdings may use src/access.holdings_to_refresh
-  only src/queue may use src/access.open_withdrawals_to_close
+  only src/queue_index may use src/access.open_withdrawals_to_close
   nobody may use db.unchecked

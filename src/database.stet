@@ -210,8 +210,7 @@ pub Migrations is db.Schema {
         on conflict do nothing
         """,
     ).ignorable(),
-    // queue.stet says what these are. A place is a time on a line that has every origin's tracks
-    // end to end, 2^22 ms each. A float holds 2^52 exactly, so `point_of` folds the line there.
+    // queue_index.stet explains these, and the open withdrawals below, with an example.
     //
     // The table is filled and indexed before any trigger uses it, so that the copies that are still
     // serving don't wait for that.

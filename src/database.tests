@@ -151,3 +151,31 @@ test "a removal is final" {
   expect commit(["delete from removed_span"]).contains("removed_span_is_kept")
   expect commit(["delete from removed_span", "delete from removal"]).contains("_is_kept")
 }
+
+// ## The queue's index
+
+test "the areas are those of the example in queue_index.stet" {
+  test_db.connect(db.all_read_committed(), connection => {
+    with db.Pool = db.new_pool(), Db = connection {
+      areas = db.all<Text>("""
+        select (area - point(2 << 22, 0))::text
+        from (
+          select passage_area(gap_at, start_at, end_at)
+          from passages_of(1, 'sound', int8multirange(int8range(100, 200), int8range(500, 600)))
+          union all
+          select withdrawal_area(1, 'sound', start_ms, end_ms)
+          from (values (150, 550), (300, 550), (200, 500)) as passage (start_ms, end_ms)
+          ) as example (area)
+        """)
+
+      // Postgres writes a box's highest corner first.
+      expect areas == [
+        "(199,200),(0,100)",
+        "(599,600),(200,500)",
+        "(150,549),(150,150)",
+        "(300,549),(300,300)",
+        "(200,499),(200,200)",
+      ]
+    }
+  })
+}

@@ -5,7 +5,7 @@
 // play. `remaining` is those less what has been removed, or null until there's a removal, and
 // `still_held` is what remains, merged. None of that depends on what's withdrawn, so a withdrawal
 // has nothing to update, and can't race a removal. The database adds a clip's holdings itself, as
-// its runs are saved.
+// its runs are saved. queue_index.stet says what follows from them.
 import sql { Row }
 import server/db { Tx }
 import ./access

@@ -2,32 +2,23 @@
 //
 // A clip only ever moves back, so paging misses none. A removal can only take withdrawals away from
 // it, and since withdrawals take turns, a new one has a higher id than any that has been seen.
-//
-// It's found from two tables. Triggers add to both, so they're right as each write commits, even
-// one by an earlier build.
-// - `held_passage` has each range of a holding's `still_held`.
-// - `open_withdrawal` has each withdrawal, until it's found to have nothing outstanding.
-//
-// Their rows are areas in a square that each origin's track has to itself. Two areas meet if the
-// withdrawal starts in the passage or the gap before it (x), and ends after the passage starts (y).
-// That's the first passage of a clip that the withdrawal reaches. So the index finds each clip
-// once, and passes over every clip that has nothing outstanding.
+// queue_index.stet explains the tables that it's found from.
 import format
 import json { Json }
 import sql { Row }
-import tasks
 import server/db { Page, Tx }
 import server/http
 import server/owned
 import server/verbs { Verbs }
 import ./access { Moderator }
 import ./database
+import ./queue_index
 import ./spans { Ms, Track }
 import ./withdrawals
 
 pub fn add_routes(edit router: http.Router<Text>) {
   router.query("GET /queue", list_queue)
-  router.background(keep_closing_withdrawals)
+  router.background(queue_index.keep_closing_withdrawals)
 }
 
 data Place is Row { withdrawal_id: Int, clip_id: Int }
@@ -55,10 +46,19 @@ fn list_queue(_: Moderator, edit tx: Tx, paging: owned.Wanted<1000>) -> Page<Wai
   Page { items, next: page.next }
 }
 
+// Reading this many matches is quick, and usually fills a page of 1,000 clips, even though a clip
+// may be in several of them.
+const few_matches = 5000
+
+// This many take a second or two. The next try reads them all, which can take longer than a request
+// may, so a page that's a little way back is worth this one more.
+const many_matches = 500_000
+
 // A page doesn't depend on any withdrawal that's newer than the next page's first. So the front of
-// the queue is tried first, and moderators can work on that however much is behind it.
+// the queue is tried first, and moderators can work on that however much is behind it. The answer
+// is the same, whichever try gives it.
 fn find_page(edit tx: Tx, wanted: db.PageRequest) -> Page<Place> {
-  for match_count in [5000, 500_000] {
+  for match_count in [few_matches, many_matches] {
     page = tx.page<Place>(places(match_count), "withdrawal_id, clip_id", wanted)
     if page.next is not none { return page }
   }
@@ -66,19 +66,11 @@ fn find_page(edit tx: Tx, wanted: db.PageRequest) -> Page<Place> {
   tx.page<Place>(places(Int.max_value()), "withdrawal_id, clip_id", wanted)
 }
 
-// The front of the queue. It takes whole withdrawals, oldest first, until they have reached
-// `match_count` clips between them, counting a clip once for each.
+// The front of the queue. Each clip's place is that of its oldest match.
 fn places(match_count: Int) -> sql.Rows<Place> {
   """
     select clip_id, min(withdrawal_id) as withdrawal_id
-    from (
-      select held.clip_id, open_withdrawal.id as withdrawal_id
-      from {access.open_withdrawals()}
-      cross join lateral (
-        select held_passage.clip_id from {access.held_passages()}
-        where held_passage.area && open_withdrawal.area {database.row_by_row}) held
-      order by open_withdrawal.id fetch first ({match_count}) rows with ties) matches
-    group by clip_id
+    from {queue_index.oldest_matches(match_count)} matches group by clip_id
     """
 }
 
@@ -134,22 +126,4 @@ fn summarize(edit tx: Tx, clip_ids: [Int]) -> Map<Int, Summary> {
       select * from {access.clips()} where clip.id = by_clip.clip_id {database.row_by_row}) clip
     """)
   Map.of(summaries, summary => (summary.clip_id, summary))
-}
-
-// ## Closing withdrawals
-// Once a withdrawal has nothing outstanding it never will again, since no new clip may hold it. So
-// closing it changes no answer, and only saves the queue a lookup. A removal can't tell that it was
-// the last, if another is under way.
-
-fn keep_closing_withdrawals() {
-  while tasks.sleep(10s) is :woke {
-    db.transaction(tx => {
-      database.use_indexes(edit tx)
-      tx.execute("""
-        delete from {access.open_withdrawals_to_close()} where (
-          select held_passage.clip_id from {access.held_passages()}
-          where held_passage.area && open_withdrawal.area limit 1) is null
-        """)
-    })
-  }
 }
