@@ -91,7 +91,9 @@ const admin_id: Str = "1"
 data TokenOwner is Row { id: Int, role: Role }
 
 // A busy server has tenants take turns, and serves each one's requests in order. So an account's
-// withdrawals are a tenant of their own, or they'd wait behind all of its clips.
+// withdrawals are a tenant of their own, or they'd wait behind all of its clips. No route has
+// been found yet, so this knows a withdrawal by how its path is spelled. If that route is renamed,
+// change this too. scenes/turns.tests checks it.
 pub fn sign_in(request: http.SignInRequest, admin_token: keys.Key) -> auth.SignIn<Text> {
   caller = identify(request, admin_token)
   if not request.without_body().path.ends_with("/withdrawals") { return caller }

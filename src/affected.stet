@@ -19,6 +19,7 @@ import ./spans { Ms, Span, Track }
 import ./withdrawals { Withdrawal }
 
 pub fn add_routes(edit router: http.Router<Text>) {
+  // `turns.work_of` knows the first of these by its path, so rename it there too.
   router.query("GET /withdrawals/:id/affected", list_for_withdrawal)
   router.query("GET /clips/:id/affected", list_for_clip)
 }

@@ -36,5 +36,7 @@ fn show_credits(_: Anyone, edit tx: Tx, id: Int) -> Credits {
     group by clip.creator_id, clip.creator_name
     order by picture_ms desc, sound_ms desc, clip.creator_id
     """)
+
+  // allow(slow-guard): adding them up is the point of the check, and costs less than sending them.
   Credits { duration_ms, credits }
 }

@@ -89,8 +89,9 @@ fn main() {
   // Check the settings first, since a migration can't be undone.
   http_config.validate(host)
 
-  // Clips never change, so the only race is with a withdrawal, which withdrawals.stet has a lock
-  // for. That needs read committed: a serializable check would read from before it got the lock.
+  // Two kinds of write can race, and each has a lock: a clip with a withdrawal (withdrawals.stet),
+  // and two removals from one clip (cuts.stet). Those need read committed, since a serializable
+  // check would read from before it got its lock.
   var opened = db.open_from_settings(db.all_read_committed())
   opened.migrate<database.Migrations>()
 
@@ -107,7 +108,7 @@ fn main() {
           request => access.sign_in(request, admin_token),
           http.json_errors,
           add_routes,
-          order: turns.ModeratorsTakeTurns {},
+          order: turns.SlowWorkTakesTurns {},
         )
       }
     })

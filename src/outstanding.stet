@@ -13,6 +13,7 @@ import ./removed
 import ./spans { Ms, Track, TrackSpan }
 
 pub fn add_routes(edit router: http.Router<Text>) {
+  // `turns.work_of` knows this route by its path, so rename it there too.
   router.query("GET /clips/:id/outstanding", list_outstanding)
 }
 

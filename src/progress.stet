@@ -11,6 +11,7 @@ import ./database
 import ./withdrawals { Withdrawal }
 
 pub fn add_routes(edit router: http.Router<Text>) {
+  // `turns.work_of` knows this route by its path, so rename it there too.
   router.query("GET /withdrawals/:id", show_progress)
 }
 

@@ -17,6 +17,7 @@ import ./spans { Ms, Track }
 import ./withdrawals
 
 pub fn add_routes(edit router: http.Router<Text>) {
+  // `turns.work_of` knows this route by its path, so rename it there too.
   router.query("GET /queue", list_queue)
   router.background(queue_index.keep_closing_withdrawals)
 }

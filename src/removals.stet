@@ -16,6 +16,7 @@ import ./holdings
 import ./outstanding
 import ./spans { Track, TrackSpan }
 
+// `turns.work_of` knows both of these routes by their paths, so rename them there too.
 pub fn add_routes(edit router: http.Router<Text>) {
   // With slack, a removal can have 101,000 parts to save, which may outlast the usual time limit.
   router.with(

@@ -17,6 +17,7 @@ import ./lineage { Run }
 import ./origins
 import ./spans { Ms, Span, Track }
 
+// `access.sign_in` knows these routes by their paths, so rename them there too.
 pub fn add_routes(edit router: http.Router<Text>) {
   // A receipt can be 800 KB, so only its withdrawal's id is kept for a retry.
   router.change_then("POST /clips/:id/withdrawals", withdraw, show_receipt)

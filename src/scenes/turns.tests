@@ -1,4 +1,5 @@
 // Whatever one account has on its way, withdrawals and other moderators are answered promptly.
+import json
 import keys
 import keys
 import random
@@ -276,5 +277,33 @@ test "one moderator's slow reads of a withdrawal's progress hold up no withdrawa
         expect_prompt(200, () => mo.get("/withdrawals/1/affected"))
       },
     )
+  })
+}
+
+// ## Which routes take turns
+
+// `turns.work_of` knows these by their paths. If this fails for one that you've renamed, look
+// there.
+test "an account's third request to a slow route waits for its first two" {
+  (method, path) = each(
+    ("POST", "/clips/2/removals"),
+    ("GET", "/clips/2/removals"),
+    ("GET", "/clips/2/outstanding"),
+    ("GET", "/queue"),
+    ("GET", "/withdrawals/1"),
+    ("GET", "/withdrawals/1/affected"),
+  )
+  with_server(() => {
+    _ = add_affected_clip()
+    body = json.object().put("spans", [sound_at(20, 30)]).finish()
+    (first_two, third) = tasks.all(
+      () => tasks.map_index(2, _ => admin().with_slow_body(40s).call(method, path, body).status()),
+      () => {
+        wait(1s)
+        admin().call(method, path, body).status()
+      },
+    )
+    expect first_two.sorted() == if method == "POST" { [201, 409] } else { [200, 200] }
+    expect third == 503
   })
 }
