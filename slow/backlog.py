@@ -8,23 +8,13 @@ Each kind of backlog takes minutes, and needs an empty database:
 import pathlib
 import random
 import sys
-import time
 
 sys.path.append(str(pathlib.Path(__file__).parent.parent / "test"))
 from service import excerpt, for_each, original, running
+from timing import expect_none_too_slow, timed
 
 CLIPS = 20_000
 SONG_MS = 200_000
-
-
-def expect_prompt(name, action):
-    start = time.monotonic()
-    result = action()
-    seconds = time.monotonic() - start
-    print(f"{seconds:6.2f} s  {name}", flush=True)
-    if seconds >= 1:
-        too_slow.append(name)
-    return result
 
 
 def publish_all(timeline):
@@ -39,7 +29,8 @@ def remixes_of_a_song(timeline_from, passages):
     publish_all(timeline_from(ann, song))
     for passage in passages[:-1]:
         server.withdraw(ann, song, *passage)
-    return expect_prompt("withdraw", lambda: server.withdraw(ann, song, *passages[-1]))
+    with timed("withdraw", limit=1):
+        return server.withdraw(ann, song, *passages[-1])
 
 
 def excerpts(count, length):
@@ -78,10 +69,13 @@ KINDS = {
 
 def check(stage, withdrawal):
     """Returns the clips in the queue."""
-    page = expect_prompt(f"{stage}: the first page", lambda: server.get("/queue"))
+    with timed(f"{stage}: the first page", limit=1):
+        page = server.get("/queue")
     if "next" in page:
-        expect_prompt(f"{stage}: the next", lambda: server.get(f"/queue?after={page['next']}"))
-    expect_prompt(f"{stage}: progress", lambda: server.get(f"/withdrawals/{withdrawal['id']}"))
+        with timed(f"{stage}: the next", limit=1):
+            server.get(f"/queue?after={page['next']}")
+    with timed(f"{stage}: progress", limit=1):
+        server.get(f"/withdrawals/{withdrawal['id']}")
     return [item["clip_id"] for item in server.items("/queue?limit=1000")]
 
 
@@ -96,7 +90,6 @@ def all_but_a_millisecond(spans):
     return earlier + [{**last, "end_ms": last["end_ms"] - 1}]
 
 
-too_slow = []
 with running() as server:
     withdrawal = KINDS[sys.argv[1]]()
     waiting = check("waiting", withdrawal)
@@ -107,4 +100,4 @@ with running() as server:
 
     for_each(lambda clip_id: remove(clip_id, list), waiting)
     assert check("dealt with", withdrawal) == []
-    assert not too_slow, too_slow
+    expect_none_too_slow()

@@ -17,16 +17,7 @@ from concurrent.futures import ThreadPoolExecutor
 sys.path.append(str(pathlib.Path(__file__).parent.parent / "test"))
 from histories import EVEN_MILLISECONDS, LARGEST_CUT, add_clips, add_loops, add_ordinary_pairs
 from service import TRACKS, excerpt, for_each, original, running, span
-
-
-def expect_within(limit, name, action):
-    start = time.monotonic()
-    result = action()
-    seconds = time.monotonic() - start
-    print(f"{seconds:6.2f} s  {name}", flush=True)
-    if seconds >= limit:
-        too_slow.append(name)
-    return result
+from timing import expect_none_too_slow, timed
 
 
 def outstanding(server, clip_id):
@@ -37,7 +28,8 @@ def send_back_pages(server, clip_id, count):
     for page in range(count):
         spans = outstanding(server, clip_id)
         assert len(spans) == 1000
-        expect_within(2, f"clip {clip_id}: page {page + 1}", lambda: server.remove(clip_id, spans))
+        with timed(f"clip {clip_id}: page {page + 1}", limit=2):
+            server.remove(clip_id, spans)
 
 
 def medley():
@@ -53,9 +45,12 @@ def medley():
         reposts = sorted(id for _, id in add_clips(server, 40_000, lambda: [excerpt(mix, 0, 9900)]))
 
     with running() as server:
-        assert expect_within(1, "the empty queue", lambda: server.get("/queue")) == {"items": []}
-        expect_within(1, "withdraw", lambda: server.withdraw(ann, songs[0], "sound", 0, 10))
-        expect_within(1, "the first page", lambda: server.get("/queue"))
+        with timed("the empty queue", limit=1):
+            assert server.get("/queue") == {"items": []}
+        with timed("withdraw", limit=1):
+            server.withdraw(ann, songs[0], "sound", 0, 10)
+        with timed("the first page", limit=1):
+            server.get("/queue")
         queue = server.items("/queue?limit=1000")
         assert [item["clip_id"] for item in queue] == [songs[0], mix, *reposts]
         assert {(item["sound_ms"], item["picture_ms"]) for item in queue} == {(10, 0)}
@@ -73,7 +68,8 @@ def unrelated():
         time.sleep(70)
 
         def check(stage):
-            page = expect_within(1, f"the first page, {stage}", lambda: server.get("/queue"))
+            with timed(f"the first page, {stage}", limit=1):
+                page = server.get("/queue")
             assert page["items"][0]["clip_id"] == song
 
         originals = []
@@ -98,8 +94,10 @@ def eight_cuts():
             for loop in loops
         ]
         time.sleep(3)
-        expect_within(5, "the queue", lambda: server.get("/queue?limit=1"))
-        expect_within(5, "outstanding spans", lambda: outstanding(server, loops[0]))
+        with timed("the queue", limit=5):
+            server.get("/queue?limit=1")
+        with timed("outstanding spans", limit=5):
+            outstanding(server, loops[0])
 
         statuses = [reply.result()[0] for reply in cutting]
         print(statuses)
@@ -127,7 +125,8 @@ def many_origins():
         send_back_pages(server, mix, 9)
         first = outstanding(server, mix)[0]
         assert first == span("sound", 900_020, 900_060)
-        expect_within(2, "one span", lambda: server.remove(mix, [first]))
+        with timed("one span", limit=2):
+            server.remove(mix, [first])
 
 
 def pages():
@@ -144,15 +143,13 @@ def largest_cut():
         add_ordinary_pairs(server, 100)
         time.sleep(70)
         [loop] = add_loops(server, EVEN_MILLISECONDS)
-        status, reply = expect_within(
-            20, "the largest cut", lambda: server.try_removing(loop, LARGEST_CUT, slack_ms=100)
-        )
+        with timed("the largest cut", limit=20):
+            status, reply = server.try_removing(loop, LARGEST_CUT, slack_ms=100)
         assert status == 201, (status, reply)
         assert outstanding(server, loop)[0] == span("sound", 101_000, 101_001)
 
 
 CASES = [medley, unrelated, eight_cuts, many_origins, pages, largest_cut]
 
-too_slow = []
 {case.__name__: case for case in CASES}[sys.argv[1]]()
-assert not too_slow, too_slow
+expect_none_too_slow()

@@ -7,15 +7,10 @@ import time
 from concurrent.futures import ThreadPoolExecutor
 
 from service import excerpt, original, running
+from timing import timed
 
 
-def seconds_for(action):
-    start = time.monotonic()
-    action()
-    return time.monotonic() - start
-
-
-def expect_within(budget, name, measure):
+def expect_best_try_within(budget, name, measure):
     """Other scripts run beside this one, so it's the best of several tries that counts."""
     tries = []
     while len(tries) < 5:
@@ -26,6 +21,12 @@ def expect_within(budget, name, measure):
     raise AssertionError(f"{name} took {min(tries):.2f} s, and publishing took {budget:.2f} s")
 
 
+def time_to_read(server, path):
+    with timed() as reading:
+        server.get(path)
+    return reading.seconds
+
+
 def longest_withdrawal_during(server, action):
     """A clip's check holds a lock that every withdrawal needs, whoever's it is."""
     cy = server.add_creator("cy")
@@ -34,7 +35,9 @@ def longest_withdrawal_during(server, action):
         acting = pool.submit(action)
         while not acting.done():
             song = server.publish(cy, [original(1)])
-            longest = max(longest, seconds_for(lambda: server.withdraw(cy, song, "sound", 0, 1)))
+            with timed() as withdrawing:
+                server.withdraw(cy, song, "sound", 0, 1)
+            longest = max(longest, withdrawing.seconds)
             time.sleep(0.05)
         acting.result()
     return longest
@@ -45,9 +48,9 @@ def check_costs(server, name, passages, repost_status):
     song = server.publish(ann, [original(1000)])
     bar = server.publish(bo, [excerpt(song, 600, 800)] * 1000)
     timeline = [excerpt(bar, 0, 199_800)] * 10 + [excerpt(song, 800, 1000)]
-    start = time.monotonic()
-    loop = server.publish(bo, timeline)
-    budget = time.monotonic() - start
+    with timed() as publishing:
+        loop = server.publish(bo, timeline)
+    budget = publishing.seconds
 
     for track in ("sound", "picture"):
         for at in passages:
@@ -58,12 +61,12 @@ def check_costs(server, name, passages, repost_status):
     later = [f"{path}&after={page['next']}" for path, page in pages.items() if "next" in page]
     for path in lists + later + ["credits", "trail?track=sound&at_ms=1998000"]:
         url = f"/clips/{loop}/{path}"
-        expect_within(budget, f"{name}: {url}", lambda: seconds_for(lambda: server.get(url)))
+        expect_best_try_within(budget, f"{name}: {url}", lambda: time_to_read(server, url))
 
     def repost():
         assert server.try_publishing(bo, timeline)[0] == repost_status
 
-    expect_within(
+    expect_best_try_within(
         budget,
         f"{name}: another's withdrawal during a repost",
         lambda: longest_withdrawal_during(server, repost),

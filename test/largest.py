@@ -1,18 +1,9 @@
 #!/usr/bin/env python3
 """Sends each route the most that the limits allow, and prints how long it took."""
-import contextlib
-import time
-
 from service import excerpt, original, running, span
+from timing import timed
 
 HOUR = 3_600_000
-
-
-@contextlib.contextmanager
-def timed(name):
-    start = time.monotonic()
-    yield
-    print(f"{time.monotonic() - start:6.2f} s  {name}")
 
 
 def most_fragmented(server):
