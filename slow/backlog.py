@@ -10,6 +10,7 @@ import random
 import sys
 
 sys.path.append(str(pathlib.Path(__file__).parent.parent / "test"))
+from histories import add_clips
 from service import excerpt, for_each, original, running
 from timing import expect_none_too_slow, timed
 
@@ -17,16 +18,10 @@ CLIPS = 20_000
 SONG_MS = 200_000
 
 
-def publish_all(timeline):
-    """Returns each clip's creator and id. An account can only publish 2,000 an hour."""
-    creators = [server.add_creator("remixer") for _ in range(CLIPS // 2000)] * 2000
-    return for_each(lambda token: (token, server.publish(token, timeline())), creators)
-
-
 def remixes_of_a_song(timeline_from, passages):
     ann = server.add_creator("ann")
     song = server.publish(ann, [original(SONG_MS)])
-    publish_all(timeline_from(ann, song))
+    add_clips(server, CLIPS, timeline_from(ann, song))
     for passage in passages[:-1]:
         server.withdraw(ann, song, *passage)
     with timed("withdraw", limit=1):
@@ -53,7 +48,7 @@ def loops(ann, song):
 
 
 def each_its_own():
-    clips = publish_all(lambda: [original(1000)])
+    clips = add_clips(server, CLIPS, lambda: [original(1000)])
     return for_each(lambda clip: server.withdraw(*clip, "sound", 0, 500), clips)[-1]
 
 

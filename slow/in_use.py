@@ -15,21 +15,20 @@ import time
 from concurrent.futures import ThreadPoolExecutor
 
 sys.path.append(str(pathlib.Path(__file__).parent.parent / "test"))
-from histories import EVEN_MILLISECONDS, LARGEST_CUT, add_clips, add_loops, add_ordinary_pairs
+from histories import (
+    EVEN_MILLISECONDS,
+    LARGEST_CUT,
+    add_clips,
+    add_loops,
+    add_ordinary_pairs,
+    send_back_pages,
+)
 from service import TRACKS, excerpt, for_each, original, running, span
 from timing import expect_none_too_slow, timed
 
 
 def outstanding(server, clip_id):
     return server.get(f"/clips/{clip_id}/outstanding")["items"]
-
-
-def send_back_pages(server, clip_id, count):
-    for page in range(count):
-        spans = outstanding(server, clip_id)
-        assert len(spans) == 1000
-        with timed(f"clip {clip_id}: page {page + 1}", limit=2):
-            server.remove(clip_id, spans)
 
 
 def medley():
@@ -86,7 +85,7 @@ def unrelated():
 
 def eight_cuts():
     with running() as server, ThreadPoolExecutor(8) as pool:
-        loops = add_loops(server, EVEN_MILLISECONDS, count=8)
+        loops = add_loops(server, EVEN_MILLISECONDS, count=8).ids
         max_token = server.add_account("max", "moderator")
         cut = {"spans": LARGEST_CUT, "slack_ms": 100}
         cutting = [
@@ -111,8 +110,8 @@ def many_origins():
     with running() as server:
         songs = add_ordinary_pairs(server, 10_000)
         time.sleep(65)
-        [loop] = add_loops(server, [(100, 200)])
-        send_back_pages(server, loop, 20)
+        [loop] = add_loops(server, [(100, 200)]).ids
+        send_back_pages(server, loop, 20, limit=2)
         time.sleep(70)
 
         bo = server.add_creator("bo")
@@ -122,7 +121,7 @@ def many_origins():
         ]
         mix = server.publish(bo, [excerpt(bar, 0, 100_000) for bar in bars])
         for_each(lambda song: server.withdraw(*song, "sound", 520, 560), songs)
-        send_back_pages(server, mix, 9)
+        send_back_pages(server, mix, 9, limit=2)
         first = outstanding(server, mix)[0]
         assert first == span("sound", 900_020, 900_060)
         with timed("one span", limit=2):
@@ -133,8 +132,8 @@ def pages():
     with running() as server:
         add_ordinary_pairs(server, 100)
         time.sleep(70)
-        [loop] = add_loops(server, [(100, 200)])
-        send_back_pages(server, loop, 20)
+        [loop] = add_loops(server, [(100, 200)]).ids
+        send_back_pages(server, loop, 20, limit=2)
         assert outstanding(server, loop) == []
 
 
@@ -142,7 +141,7 @@ def largest_cut():
     with running() as server:
         add_ordinary_pairs(server, 100)
         time.sleep(70)
-        [loop] = add_loops(server, EVEN_MILLISECONDS)
+        [loop] = add_loops(server, EVEN_MILLISECONDS).ids
         with timed("the largest cut", limit=20):
             status, reply = server.try_removing(loop, LARGEST_CUT, slack_ms=100)
         assert status == 201, (status, reply)

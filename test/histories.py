@@ -1,5 +1,9 @@
 """Puts a database to use, for the scripts that ask what that does to the service's speed."""
+import collections
+import math
+
 from service import TRACKS, excerpt, for_each, original, span
+from timing import timed
 
 
 def spread(server, count):
@@ -32,16 +36,28 @@ def add_ordinary_pairs(server, count):
     return for_each(add_pair, range(count))
 
 
+Loops = collections.namedtuple("Loops", "ids token beat withdrawals")
+
+
 def add_loops(server, passages, count=1):
-    """Each plays 360 ms of one original for an hour. These passages of it are then withdrawn."""
+    """Each plays a beat of 360 ms for an hour. These passages of the beat are then withdrawn."""
     token = server.add_creator("looper")
     beat = server.publish(token, [original(360)])
     bar = server.publish(token, [excerpt(beat, 0, 360)] * 1000)
-    loops = [server.publish(token, [excerpt(bar, 0, 360_000)] * 10) for _ in range(count)]
-    for track in TRACKS:
-        for passage in passages:
-            server.withdraw(token, beat, track, *passage)
-    return loops
+    ids = [server.publish(token, [excerpt(bar, 0, 360_000)] * 10) for _ in range(count)]
+    withdrawals = [
+        server.withdraw(token, beat, track, *passage) for track in TRACKS for passage in passages
+    ]
+    return Loops(ids, token, beat, withdrawals)
+
+
+def send_back_pages(server, clip_id, count, size=1000, limit=math.inf):
+    """Removes `count` full pages of what's outstanding. `limit` is the seconds that each may take."""
+    for page in range(count):
+        spans = server.get(f"/clips/{clip_id}/outstanding?limit={size}")["items"]
+        assert len(spans) == size
+        with timed(f"clip {clip_id}: page {page + 1}", limit):
+            server.remove(clip_id, spans)
 
 
 # With these withdrawn from a loop, and the most slack, each span of the cut has 101 parts.

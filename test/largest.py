@@ -1,5 +1,6 @@
 #!/usr/bin/env python3
 """Sends each route the most that the limits allow, and prints how long it took."""
+from histories import EVEN_MILLISECONDS, add_loops
 from service import excerpt, original, running, span
 from timing import timed
 
@@ -88,13 +89,7 @@ def deepest(server):
 
 def most_outstanding(server):
     """Every other millisecond of an hour is withdrawn, on both tracks."""
-    flo = server.add_creator("flo")
-    song = server.publish(flo, [original(360)])
-    bar = server.publish(flo, [excerpt(song, 0, 360)] * 1000)
-    loop = server.publish(flo, [excerpt(bar, 0, 360_000)] * 10)
-    for track in ("sound", "picture"):
-        for at in range(0, 360, 2):
-            withdrawal = server.withdraw(flo, song, track, at, at + 1)
+    [loop], token, beat, withdrawals = add_loops(server, EVEN_MILLISECONDS)
 
     def waiting():
         [item] = [item for item in server.items("/queue?limit=1000") if item["clip_id"] == loop]
@@ -116,7 +111,7 @@ def most_outstanding(server):
         assert [span(x["track"], x["start_ms"], x["end_ms"]) for x in removed] == spans
     with timed("read the queue again, and a withdrawal's progress"):
         assert waiting() == (HOUR // 2 - 500, HOUR // 2 - 500)
-        progress = server.get(f"/withdrawals/{withdrawal['id']}")
+        progress = server.get(f"/withdrawals/{withdrawals[-1]['id']}")
         assert (progress["affected_ms"], progress["outstanding_ms"]) == (11_001, 10_501)
 
     # Each has a middle of one withdrawn millisecond, and 50 more in each edge.
@@ -130,7 +125,7 @@ def most_outstanding(server):
         picture_ms = HOUR // 2 - 500 - 101_000
         assert waiting() == (HOUR // 2 - 500, picture_ms)
 
-    server.withdraw(flo, song, "sound", 0, 360)
+    server.withdraw(token, beat, "sound", 0, 360)
     with timed("list the sound's spans once they're long, and remove them"):
         spans = server.get(f"/clips/{loop}/outstanding?limit=501")["items"]
         assert spans[-1] == span("sound", times[-1] + 1, HOUR)

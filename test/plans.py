@@ -6,7 +6,7 @@ lopsided pasts, and also on statistics that were gathered just before it.
 """
 import collections
 
-from histories import EVEN_MILLISECONDS, add_clips, add_loops, add_ordinary_pairs
+from histories import EVEN_MILLISECONDS, add_clips, add_loops, add_ordinary_pairs, send_back_pages
 from meter import sql, start_afresh, work_of
 from service import TRACKS, excerpt, for_each, original, running, span
 
@@ -31,11 +31,6 @@ PASTS = {
 }
 
 
-def send_back_pages(server, clip_id, count):
-    for _ in range(count):
-        server.remove(clip_id, server.get(f"/clips/{clip_id}/outstanding?limit=300")["items"])
-
-
 def jobs():
     """Yields each job's name and the job, and adds what the next one needs."""
     with running() as server:
@@ -53,12 +48,12 @@ def jobs():
 
     with running() as server:
         first = for_each(lambda song: server.withdraw(*song, "sound", 520, 560), songs)[0]["id"]
-        [loop] = add_loops(server, EVEN_MILLISECONDS[:101])
+        [loop] = add_loops(server, EVEN_MILLISECONDS[:101]).ids
     yield "list its affected spans", lambda server: server.get(f"/clips/{mix}/affected")
     yield "list a withdrawal's", lambda server: server.get(f"/withdrawals/{first}/affected")
 
     # After five runs of a statement, Postgres may settle on a plan for every later one.
-    yield "remove eight pages from it", lambda server: send_back_pages(server, mix, 8)
+    yield "remove eight pages from it", lambda server: send_back_pages(server, mix, 8, size=300)
 
     def cut(server):
         spans = [span(track, at, at + 201) for track in TRACKS for at in range(0, 18_000, 360)]
