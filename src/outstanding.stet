@@ -1,5 +1,4 @@
 // Lists what's still to be taken down from a clip: its withdrawn material that's in no removal.
-import sql { Row }
 import server/db { Page, Tx }
 import server/http
 import server/owned
@@ -100,21 +99,13 @@ fn within(edit tx: Tx, clip_id: Int, window: TrackSpan) -> List<TrackSpan> {
   parts_of(edit tx, clip_id, [window]).map(part => part.span)
 }
 
-// What's withdrawn in one span, merged, and the stretch from its first millisecond to its last.
-data Withdrawn is Row { span_index: Int, stretch: TrackSpan, withdrawn: Text }
-
 // Returns what's outstanding in each span, under that span's index. A span's parts are joined and
 // in order, and are never joined to another span's.
 pub fn parts_of(edit tx: Tx, clip_id: Int, spans: [TrackSpan]) -> List<Numbered> {
-  withdrawn: sql.Rows<Withdrawn> = """
-    select span_index, track, min(start_ms) as start_ms, max(end_ms) as end_ms,
-      range_agg(int8range(start_ms, end_ms)) as withdrawn
-    from {pieces.withdrawn_parts(clip_id, spans)} part group by span_index, track
-    """
   tx.all<Numbered>("""
     select span_index, track, lower(stretch) as start_ms, upper(stretch) as end_ms
-    from {removed.near(clip_id, withdrawn)} span
-    cross join lateral unnest(withdrawn - removed) stretch
+    from {removed.near(clip_id, pieces.withdrawn_in(clip_id, spans))} sought
+    cross join lateral (select unnest(sought.withdrawn - sought.removed) as stretch) stretches
     order by span_index, start_ms
     """)
 }

@@ -52,11 +52,19 @@ pub fn within(clip_id: Int, spans: sql.Rows<Numbered>) -> sql.Rows<Piece> {
     """
 }
 
-// The parts of each span that hold withdrawn material. They may touch, but they don't overlap.
-pub fn withdrawn_parts(clip_id: Int, spans: [TrackSpan]) -> sql.Rows<Numbered> {
+// What's withdrawn in one span, merged, and the stretch from its first millisecond to its last.
+pub data Withdrawn is Row { span_index: Int, stretch: TrackSpan, withdrawn: Text }
+
+// Leaves out a span that has nothing withdrawn. A piece can have 200 parts, and Postgres lists them
+// faster if `unnest` is in a `select` than in a `from`.
+pub fn withdrawn_in(clip_id: Int, spans: [TrackSpan]) -> sql.Rows<Withdrawn> {
   """
-    select span_index, track, lower(part) + shift as start_ms, upper(part) + shift as end_ms
-    from {within(clip_id, numbered(spans))} piece
-    cross join lateral unnest(withdrawn * multirange(passage)) part
+    select *, lower(withdrawn) as start_ms, upper(withdrawn) as end_ms
+    from (
+      select span_index, track,
+        range_agg(int8range(lower(part) + shift, upper(part) + shift)) as withdrawn
+      from {within(clip_id, numbered(spans))} found
+      cross join lateral (select unnest(found.withdrawn * multirange(found.passage)) as part) parts
+      group by span_index, track) merged
     """
 }
