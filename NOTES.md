@@ -27,6 +27,7 @@ Clips and credits:
 - Credits with equal screen time are ranked by their sound, and then by the older account.
 - Clip ids rise, but may skip numbers.
 - Large clips that are on their way at the same time aren't counted against each other, so together they can go over the hour's allowance.
+- On a copy that has over a million tries of one kind in an hour, each may count against its account for up to 7.5 minutes longer.
 
 Withdrawals:
 - What a clip borrowed from its creator's own earlier clip isn't withdrawn with it. That can be withdrawn from the clip where it was first made.
@@ -34,6 +35,7 @@ Withdrawals:
 - A withdrawal is dated when it takes effect, so no clip that holds its material is dated later.
 - On a busy server, a withdrawal goes ahead of its creator's clips that are still waiting, so one of those may then be refused for reusing it.
 - A refused clip is told of one withdrawn span. The affected spans of its sources show the rest.
+- Nobody may reuse a withdrawn passage, not even its creator, or from a clip where it has been removed.
 - Withdrawals may overlap, and each has its own affected spans and progress. Two affected spans that touch are listed apart unless they also follow on in the original.
 - A withdrawal's spans are listed by clip, oldest first, and then by time. A clip's own list has no set order.
 - A creator who asks for a withdrawal that doesn't exist gets 403, as for someone else's.
