@@ -9,10 +9,10 @@
 import sql { Row }
 import server/db { Tx }
 import ./access
+import ./database
 import ./lineage { Run }
 import ./removed
 import ./spans { Track }
-import ./database
 
 data ClipRun is Row { clip_id: Int, track: Track, run: Run }
 
