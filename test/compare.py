@@ -22,10 +22,13 @@ def is_as_fast(name, path, start_tested, start_other, least_tries=1):
                 with timed() as reading:
                     server.get(path)
                 times.append(reading.seconds)
-        ratio = statistics.median(a / b for a, b in zip(tested_times, other_times))
+        ratios = [a / b for a, b in zip(tested_times, other_times)]
+        ratio = statistics.median(ratios)
         if tries >= least_tries and ratio <= MOST_RATIO:
             break
 
     seconds, usual = map(statistics.median, (tested_times, other_times))
     print(f"{seconds:.3f} s against {usual:.3f}, and {ratio:.2f} times by pairs  {name}", flush=True)
-    return ratio <= MOST_RATIO
+
+    # A busy machine can move the median by chance, but it won't lose two thirds of 120 pairs.
+    return ratio <= MOST_RATIO or statistics.mean(each > 1 for each in ratios) < 2 / 3

@@ -96,9 +96,9 @@ class Server:
 
 
 @contextlib.contextmanager
-def running(copy=0, program=None):
+def running(copy=0, program=None, **more):
     port = int(os.environ["PORT"]) + copy
-    settings = {**os.environ, "PORT": str(port), "ADMIN_TOKEN": ADMIN_TOKEN}
+    settings = {**os.environ, "PORT": str(port), "ADMIN_TOKEN": ADMIN_TOKEN, **more}
     with open(f"server-{copy}.log", "w") as log:
         command = [program or os.environ["PROGRAM"]]
         process = subprocess.Popen(command, env=settings, stdout=log, stderr=log)
