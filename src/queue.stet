@@ -81,9 +81,38 @@ data Time is Row { clip_id: Int, track: Track, ms: Ms }
 // The passages that some clips still hold of one origin's track, as two arrays.
 data HeldOfOrigin is Row { origin_clip_id: Int, track: Track, clip_ids: List<Int>, passages: Text }
 
-// A clip's passages can meet millions of withdrawn stretches, so those aren't added one by one.
-// `totals` has how much of the origin is withdrawn up to the end of each. A passage holds what's
-// withdrawn before its end, less what's withdrawn before its start.
+// An origin's withdrawn stretches, in order. `totals` has how much is withdrawn up to each one's
+// end.
+data WithStretches is Row {
+  held: HeldOfOrigin,
+  starts: List<Int>,
+  ends: List<Int>,
+  totals: List<Int>,
+}
+
+// Leaves out an origin that has nothing withdrawn.
+//
+// Postgres may cache `stretches`, which pays when many origins are withdrawn alike. But its cache
+// packs a short array, which is then unpacked at every use. Copying each by `[:]` does that once
+// for the origin, and not for each of its passages. test/caching.py checks it.
+fn with_stretches(by_origin: sql.Rows<HeldOfOrigin>) -> sql.Rows<WithStretches> {
+  """
+    select origin.*, starts[:] as starts, ends[:] as ends, totals[:] as totals
+    from {withdrawals.merged_for(by_origin)} origin
+    cross join lateral (
+      select array_agg(lower(stretch) order by stretch) as starts,
+        array_agg(upper(stretch) order by stretch) as ends,
+        array_agg(total order by stretch) as totals
+      from (
+        select stretch, sum(upper(stretch) - lower(stretch)) over (order by stretch)::bigint as total
+        from (select unnest(origin.withdrawn) as stretch) merged) running
+      having count(*) > 0) stretches
+    {database.computed_once}
+    """
+}
+
+// A clip's passages can meet millions of withdrawn stretches, so those aren't added one by one. A
+// passage holds what's withdrawn before its end, less what's withdrawn before its start.
 fn outstanding_times(clip_ids: [Int]) -> sql.Rows<Time> {
   by_origin: sql.Rows<HeldOfOrigin> = """
     select origin_clip_id, track, array_agg(clip_id) as clip_ids, array_agg(passage) as passages
@@ -97,18 +126,10 @@ fn outstanding_times(clip_ids: [Int]) -> sql.Rows<Time> {
     select placed.clip_id, origin.track,
       coalesce(totals[at_end] - greatest(ends[at_end] - upper(passage), 0), 0)
         - coalesce(totals[at_start] - greatest(ends[at_start] - lower(passage), 0), 0) as ms
-    from {withdrawals.merged_for(by_origin)} origin
+    from {with_stretches(by_origin)} origin
     cross join lateral (
-      select array_agg(lower(stretch) order by stretch) as starts,
-        array_agg(upper(stretch) order by stretch) as ends,
-        array_agg(total order by stretch) as totals
-      from (
-        select stretch, sum(upper(stretch) - lower(stretch)) over (order by stretch)::bigint as total
-        from (select unnest(origin.withdrawn) as stretch) merged) running
-      having count(*) > 0) stretches
-    cross join lateral (
-      select clip_id, passage, width_bucket(lower(passage), stretches.starts) as at_start,
-        width_bucket(upper(passage), stretches.starts) as at_end
+      select clip_id, passage, width_bucket(lower(passage), origin.starts) as at_start,
+        width_bucket(upper(passage), origin.starts) as at_end
       from (select unnest(origin.clip_ids) as clip_id, unnest(origin.passages) as passage) piece
       {database.computed_once}) placed
     """
