@@ -145,6 +145,7 @@ The numbers are those of the rules in NOTES.md. Only part of each rule is proved
 - Each account gets exactly its own hourly limits (8, 9).
 - A withdrawal is prompt behind a flood of small clips, removals or slow reads (8), and no one moderator holds up the others (13).
 - Clips that have nothing outstanding add next to nothing to the queue's cost (14), nor do old statistics in Postgres.
+- Postgres's cache of subqueries doesn't slow the queue, a clip's spans or a withdrawal's progress.
 - An upgrade keeps the queue as it was.
 
 ## Running the tests
@@ -152,13 +153,13 @@ The numbers are those of the rules in NOTES.md. Only part of each rule is proved
     stet prove --thorough              # every change has to pass this and the next
     stet test --thorough --scripts     # also runs the scripts in test/
 
-Most of the tests are in src/scenes/, which has a file for each subject. The scripts in test/ run the built program. They need Python 3.9 or later, and three of them need `psql`: idle_clips.py, long_queue.py and plans.py.
+Most of the tests are in src/scenes/, which has a file for each subject. The scripts in test/ run the built program. They need Python 3.9 or later, and four of them need `psql`: caching.py, idle_clips.py, long_queue.py and plans.py.
 
-The two scripts in slow/ time the queue and removals at full size. Each case takes minutes, so no command above runs them. After `stet build`, run a case on an empty database like this:
+The three scripts in slow/ time the queue and removals at full size. Each case takes minutes, so no command above runs them. After `stet build`, run a case on an empty database like this:
 
     DATA=$(mktemp -d) PROGRAM=$PWD/tmp/main PORT=8080 kit/bin/with-database slow/backlog.py remixes
 
-backlog.py's cases are `remixes`, `slivers`, `loops` and `originals`. in_use.py's are `medley`, `unrelated`, `eight_cuts`, `many_origins`, `pages` and `largest_cut`.
+backlog.py's cases are `remixes`, `slivers`, `loops` and `originals`. in_use.py's are `medley`, `unrelated`, `eight_cuts`, `many_origins`, `pages` and `largest_cut`. full_pages.py's are `medley`, `endings_removed`, `long_medley`, `one_song` and `withdrawn_alike`. That one compares the queue's speed with an earlier build's, so give it that build's path in `OLD_PROGRAM`.
 
 ## For operators
 Set `DATABASE_URL`, and an `ADMIN_TOKEN` of at least 16 bytes, and run the program by itself. `HOST`, `PORT` and `HOSTS` say where it listens, and which names it answers to. Any number of copies can share one database, with 16 connections each. They create its tables themselves, and it needs no tending beyond Postgres's own autovacuum.
