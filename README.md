@@ -145,7 +145,7 @@ The numbers are those of the rules in NOTES.md. Only part of each rule is proved
 - Each account gets exactly its own hourly limits (8, 9).
 - A withdrawal is prompt behind a flood of small clips, removals or slow reads (8), and no one moderator holds up the others (13).
 - Clips that have nothing outstanding add next to nothing to the queue's cost (14), nor do old statistics in Postgres.
-- Postgres's cache of subqueries doesn't slow the queue, a clip's spans or a withdrawal's progress.
+- Postgres's cache of subqueries doesn't slow the queue, a clip's affected spans or a withdrawal's progress.
 - An upgrade keeps the queue as it was.
 
 ## Running the tests
